@@ -1,0 +1,116 @@
+// What one line of an inventory says. FORMAT.md defines the syntax.
+import unicode
+import ./weight { Grams }
+
+pub table Kind | with_article: Str {
+  item         | "an item"
+  carton       | "a carton"
+  crate        | "a crate"
+}
+
+pub type Field = room | weight | empty | gross
+
+pub data Thing {
+  kind: Kind,
+  name: Text,
+  room: Text? = none,
+  // An item's weight, or a container's empty weight.
+  own: Grams? = none,
+  gross: Grams? = none,
+}
+
+pub type Problem =
+  | not_utf8
+  | control_character
+  | unknown_kind(Text)
+  | no_name(Kind)
+  | no_separator
+  | not_a_field(Text)
+  | unknown_field(Text)
+  | misplaced_field(Kind, Field)
+  | repeated_field(Field)
+  | no_value(Field)
+  | bad_weight(Text, weight.Problem)
+
+pub fn Problem.message(self) -> Text {
+  match self {
+    :not_utf8 => "the line isn't UTF-8 text"
+    :control_character => "the line holds a control character or a direction mark"
+    :unknown_kind(word) => "expected item, carton or crate, but found '{word}'"
+    :no_name(kind) => "the {kind.name} has no name"
+    :no_separator => "each field needs a | before it, and a name can't hold ="
+    :not_a_field(text) => "expected 'field = value' after |, but found '{text}'"
+    :unknown_field(word) => "expected room, weight, empty or gross, but found '{word}'"
+    :misplaced_field(:item, field) => "an item takes 'weight', not '{field.name}'"
+    :misplaced_field(kind, field) =>
+      "{kind.with_article} takes 'gross' or 'empty', not '{field.name}'"
+    :repeated_field(field) => "'{field.name}' is given twice"
+    :no_value(field) => "'{field.name}' has no value; leave it out if it isn't known"
+    :bad_weight(text, :malformed) =>
+      "expected a weight such as '2.5 kg', with up to three decimals, but found '{text}'"
+    :bad_weight(text, :too_large) => "the weight '{text}' is too large"
+  }
+}
+
+table takes(kind: Kind, field: Field) -> Bool {
+  _                 | :room            => true
+  :item             | :weight          => true
+  :carton or :crate | :empty or :gross => true
+  _                 | _                => false
+}
+
+// Reads a line. Returns none if it's blank or a comment.
+pub fn parse(line: [u8]) -> Thing? {
+  raw = line.utf8() else fail Problem.not_utf8
+  for char in raw.chars {
+    if char != '\t' and char.is_unsafe_to_print() { fail Problem.control_character }
+  }
+
+  text = unicode.words(raw).join(" ")
+  if text.is_empty() or text.starts_with("#") { return none }
+
+  (head, fields) = text.cut('|')
+  var thing = parse_head(head.trim())
+  if fields is some(rest) {
+    var seen = List<Field>()
+    for written in rest.split('|') {
+      (field, value) = parse_field(written.trim())
+      if not takes(thing.kind, field) { fail Problem.misplaced_field(thing.kind, field) }
+      if seen.has(field) { fail Problem.repeated_field(field) }
+
+      seen.push(field)
+      match field {
+        :room => thing.room = value
+        :weight | :empty => thing.own = parse_weight(value)
+        :gross => thing.gross = parse_weight(value)
+      }
+    }
+  }
+
+  thing
+}
+
+// Reads the kind and the name.
+fn parse_head(head: Str) -> Thing {
+  (word, rest) = head.cut(' ')
+  kind = Kind.from_name(word) else fail Problem.unknown_kind(word)
+  name = rest else fail Problem.no_name(kind)
+
+  // Otherwise a field whose | was forgotten would pass as part of the name.
+  if name.has('=') { fail Problem.no_separator }
+
+  Thing { kind, name }
+}
+
+fn parse_field(written: Str) -> (Field, Str) {
+  (before, some(after)) = written.cut('=') else fail Problem.not_a_field(written)
+  field = Field.from_name(before.trim()) else fail Problem.unknown_field(before.trim())
+  if after.is_blank() { fail Problem.no_value(field) }
+  if after.has('=') { fail Problem.no_separator }
+
+  (field, after.trim())
+}
+
+fn parse_weight(value: Str) -> Grams {
+  weight.parse(value) catch problem { fail Problem.bad_weight(value, problem) }
+}

@@ -1,0 +1,59 @@
+test "a line gives a kind, a name and fields in any order" {
+  expect parse("item Lamp") == Thing { kind: :item, name: "Lamp" }
+  expect parse("  item Lamp|weight=2kg|room=Study")
+    == Thing { kind: :item, name: "Lamp", room: "Study", own: 2000 }
+  expect parse("crate C1 | gross = 9 kg | empty = 1.5 kg")
+    == Thing { kind: :crate, name: "C1", own: 1500, gross: 9000 }
+}
+
+test "a name keeps its punctuation, and its whitespace is tidied" {
+  expect parse("carton\tBox  #3: Zoë's\u{a0}toys \t| room = Bedroom   #2 ")
+    == Thing { kind: :carton, name: "Box #3: Zoë's toys", room: "Bedroom #2" }
+}
+
+test "blank lines and comments say nothing" {
+  expect parse(each("", " \t ", "# item Lamp", "\t # a | b")) is none
+}
+
+fn complaint(line: [u8]) -> Text {
+  _ = parse(line) catch problem { return problem.message() }
+  "accepted"
+}
+
+test "a bad kind or name is explained" {
+  expect complaint("box Toys") == "expected item, carton or crate, but found 'box'"
+  expect complaint("| room = Hall") == "expected item, carton or crate, but found ''"
+  expect complaint("crate  | room = Hall") == "the crate has no name"
+}
+
+test "a forgotten | doesn't turn a field into a name" {
+  expect complaint(each("item Lamp room = Hall", "item Lamp | room = Hall weight = 2 kg"))
+    == "each field needs a | before it, and a name can't hold ="
+}
+
+test "a bad field is explained" {
+  expect complaint("item Lamp |") == "expected 'field = value' after |, but found ''"
+  expect complaint("item Lamp | Hall") == "expected 'field = value' after |, but found 'Hall'"
+  expect complaint("item Lamp | to = Hall")
+    == "expected room, weight, empty or gross, but found 'to'"
+  expect complaint("item Lamp | room = ") == "'room' has no value; leave it out if it isn't known"
+  expect complaint("item Lamp | room = Hall | room = Hall") == "'room' is given twice"
+  expect complaint("item Lamp | gross = 2 kg") == "an item takes 'weight', not 'gross'"
+  expect complaint("item Lamp | empty = 2 kg") == "an item takes 'weight', not 'empty'"
+  expect complaint("crate C | weight = 2 kg") == "a crate takes 'gross' or 'empty', not 'weight'"
+}
+
+test "a bad weight is explained" {
+  expect complaint("item Lamp | weight = 2 lb")
+    == "expected a weight such as '2.5 kg', with up to three decimals, but found '2 lb'"
+  expect complaint("crate C | gross = 99999999999999999 kg")
+    == "the weight '99999999999999999 kg' is too large"
+}
+
+test "text that a terminal can't safely show is refused" {
+  expect complaint(concat(["item ", [u8(0xff)]])) == "the line isn't UTF-8 text"
+
+  // In a file whose lines end with CR alone, a first comment would hide all the rest.
+  expect complaint(each("item \u{1b}[2J", "item a\u{202e}b", "# list\ritem Lamp"))
+    == "the line holds a control character or a direction mark"
+}
