@@ -59,16 +59,23 @@ table takes(kind: Kind, field: Field) -> Bool {
   _                 | _                => false
 }
 
-// Reads a line. Returns none if it's blank or a comment.
-pub fn parse(line: [u8]) -> Thing? {
+// Returns whether a line is blank or a comment. One that isn't clean text is never skipped, so that
+// `parse` reports it.
+pub fn is_skipped(line: [u8]) -> Bool {
+  text = unicode.trim(line.utf8() else return false)
+  (text.is_empty() or text.starts_with("#")) and is_safe_to_show(text)
+}
+
+fn is_safe_to_show(text: Str) -> Bool {
+  text.chars.all(char => char == '\t' or not char.is_unsafe_to_print())
+}
+
+// Reads a line that isn't skipped.
+pub fn parse(line: [u8]) -> Thing {
   raw = line.utf8() else fail Problem.not_utf8
-  for char in raw.chars {
-    if char != '\t' and char.is_unsafe_to_print() { fail Problem.control_character }
-  }
+  if not is_safe_to_show(raw) { fail Problem.control_character }
 
   text = unicode.words(raw).join(" ")
-  if text.is_empty() or text.starts_with("#") { return none }
-
   (head, fields) = text.cut('|')
   var thing = parse_head(head.trim())
   if fields is some(rest) {

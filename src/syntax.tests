@@ -11,8 +11,9 @@ test "a name keeps its punctuation, and its whitespace is tidied" {
     == Thing { kind: :carton, name: "Box #3: Zoë's toys", room: "Bedroom #2" }
 }
 
-test "blank lines and comments say nothing" {
-  expect parse(each("", " \t ", "# item Lamp", "\t # a | b")) is none
+test "blank lines and comments are skipped" {
+  expect is_skipped(each("", " \t ", "# item Lamp", "\t # a | b"))
+  expect not is_skipped(each("item #1", "# list\ritem Lamp"))
 }
 
 fn complaint(line: [u8]) -> Text {

@@ -1,0 +1,52 @@
+// An inventory is a flat list of things in the file's order, each of which points back to its
+// container. That lets every calculation be a loop, however deep the nesting is.
+import unicode
+import ./syntax { Kind, Thing }
+import ./weight { Grams }
+
+pub data Entry {
+  line_number: Int,
+  kind: Kind,
+  name: Text,
+  // The position in `rooms` of the room that this line names.
+  room: Size?,
+  // An item's weight, or a container's empty weight.
+  own: Grams?,
+  gross: Grams?,
+  // The position in `entries` of the container that it's directly in.
+  container: Size?,
+}
+
+pub type Inventory {
+  pub readonly entries: List<Entry> = [],
+  // In order of first mention, and spelled as they were there.
+  pub readonly rooms: List<Text> = [],
+  room_by_key: Map<Text, Size> = Map(),
+}
+  claim every at, entry in @entries {
+    if entry.container is some(container) { container < at }
+  }
+  claim every entry in @entries {
+    if entry.room is some(room) { room < @rooms.size }
+  }
+  claim every _, room in @room_by_key { room < @rooms.size }
+
+pub fn Inventory.new() -> Inventory { Inventory {} }
+
+// Adds a thing, and returns its position in `entries`.
+pub fn Inventory.add(edit self, line_number: Int, take thing: Thing, container: Size?) -> Size {
+  require if container is some(at) { at < @entries.size }
+
+  Thing { kind, name, room: room_name, own, gross } = take thing
+  var room: Size? = none
+  if room_name is some(written) { room = @find_or_add_room(written) }
+
+  @entries.push(Entry { line_number, kind, name, room, own, gross, container })
+  @entries.size - 1
+}
+
+fn Inventory.find_or_add_room(edit self, name: Str) -> Size {
+  room = @room_by_key.get_or_insert(unicode.name_key(name), @rooms.size)
+  if room == @rooms.size { @rooms.push(name) }
+  room
+}

@@ -1,0 +1,95 @@
+// Builds an inventory from its lines, by their indentation, and collects the violations.
+import ./inventory { Inventory }
+import ./syntax { Kind }
+
+pub type Problem =
+  | bad_syntax(syntax.Problem)
+  | not_spaces
+  | no_container
+  | misaligned
+  | cannot_hold(Kind, Kind, Int)  // The outer kind, the inner kind and the outer line's number.
+
+pub data Violation { line_number: Int, problem: Problem }
+pub data Invalid { violations: List<Violation> }
+
+pub fn Violation.message(self) -> Text {
+  reason: Text = match @problem {
+    :bad_syntax(problem) => problem.message()
+    :not_spaces => "indent with plain spaces only"
+    :no_container => "the line is indented, but isn't inside a container"
+    :misaligned => "the indentation doesn't line up with any enclosing level"
+    :cannot_hold(outer, inner, line_number) =>
+      "{inner.with_article} can't be inside the {outer.name} on line {line_number}"
+  }
+
+  "line {@line_number}: {reason}"
+}
+
+table can_hold(outer: Kind, inner: Kind) -> Bool {
+  :crate  | _                => true
+  :carton | :carton or :item => true
+  _       | _                => false
+}
+
+// A line that later lines may be inside. A bad line opens a level too, with no entry, so that its
+// contents aren't blamed for its mistake.
+type Level { indent: Size, entry: Size? }
+
+pub type Reader {
+  inventory: Inventory = Inventory.new(),
+  violations: List<Violation> = [],
+  // Outermost first.
+  levels: List<Level> = [],
+  line_number: Int = 0,
+}
+
+pub fn Reader.new() -> Reader { Reader {} }
+
+// Reads the next line, which has no line ending.
+pub fn Reader.read(edit self, line: [u8]) {
+  @line_number += 1
+  @add(line) catch problem {
+    @violations.push(Violation { line_number: @line_number, problem })
+  }
+}
+
+// Returns the inventory, or fails if any line broke the format.
+pub fn Reader.finish(take self) -> Inventory {
+  if not @violations.is_empty() { fail Invalid { violations: @violations } }
+  @inventory
+}
+
+fn Reader.add(edit self, line: [u8]) {
+  if syntax.is_skipped(line) { return }
+
+  indent = line.skip(0, " ")
+  if line[indent..].decode_char(0) is some((char, _)) and char.is_space() {
+    fail Problem.not_spaces
+  }
+
+  @open_level(indent)
+  thing = syntax.parse(line) catch problem { fail Problem.bad_syntax(problem) }
+  container = if @levels.size > 1 { @levels[@levels.size - 2].entry } else { none }
+  if container is some(at) {
+    outer = @inventory.entries[at]
+    if not can_hold(outer.kind, thing.kind) {
+      fail Problem.cannot_hold(outer.kind, thing.kind, outer.line_number)
+    }
+  }
+
+  @levels[@levels.size - 1].entry = @inventory.add(@line_number, thing, container)
+}
+
+// Closes the levels that a line with this indentation isn't inside, and opens one for it, even if
+// it then fails.
+fn Reader.open_level(edit self, indent: Size) {
+  var closed_indent = indent
+  while @levels.last() is some(level) and level.indent >= indent {
+    closed_indent = level.indent
+    _ = @levels.pop()
+  }
+
+  @levels.push(Level { indent, entry: none })
+  if @levels.size == 1 and indent > 0 { fail Problem.no_container }
+  if closed_indent != indent { fail Problem.misaligned }
+}

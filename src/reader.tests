@@ -1,0 +1,68 @@
+import ./helpers { read_inventory }
+
+// Lists each thing as "name", or as "name<container".
+fn nesting(text: Str) -> Text {
+  entries = read_inventory(text).entries
+  entries
+    .map(entry => if entry.container is some(at) {
+      "{entry.name}<{entries[at].name}"
+    } else {
+      entry.name
+    })
+    .join(" ")
+}
+
+fn complaints(text: Str) -> List<Text> {
+  _ = read_inventory(text) catch invalid {
+    return invalid.violations.map(violation => violation.message())
+  }
+
+  []
+}
+
+test "indentation of any width nests things" {
+  text = """
+    crate A
+        carton B
+         carton C
+            item d
+    # A comment closes nothing.
+
+        crate E
+          item f
+    item g
+    """
+  expect nesting(text) == "A B<A C<B d<C E<A f<E g"
+}
+
+test "rooms that differ in case, spacing or how an accent was typed are one room" {
+  text = "item a | room = Zoé's Room\nitem b | room = Hall\nitem c | room = zoe\u{301}'s   ROOM"
+  found = read_inventory(text)
+  expect found.rooms == ["Zoé's Room", "Hall"]
+  expect found.entries.map(entry => entry.room) == [0, 1, 0]
+}
+
+test "bad indentation is reported" {
+  expect complaints("  item a") == ["line 1: the line is indented, but isn't inside a container"]
+  expect complaints("crate A\n    item b\n  item c")
+    == ["line 3: the indentation doesn't line up with any enclosing level"]
+  expect complaints("crate A\n{each("\t", "  \t", "\u{a0}")}item b")
+    == ["line 2: indent with plain spaces only"]
+}
+
+test "an item holds nothing, and a carton holds no crate" {
+  expect complaints("item a\n item b") == ["line 2: an item can't be inside the item on line 1"]
+  expect complaints("item a\n carton B") == ["line 2: a carton can't be inside the item on line 1"]
+  expect complaints("carton A\n crate B")
+    == ["line 2: a crate can't be inside the carton on line 1"]
+}
+
+test "every bad line is reported, counting comments and blank lines" {
+  expect complaints("# list\n\nitem\nitem a\n\ncarton")
+    == ["line 3: the item has no name", "line 6: the carton has no name"]
+}
+
+test "the contents of a bad line aren't blamed for it" {
+  expect complaints("item a\nbox B\n  item c\n  item d")
+    == ["line 2: expected item, carton or crate, but found 'box'"]
+}
