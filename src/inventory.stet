@@ -50,3 +50,17 @@ fn Inventory.find_or_add_room(edit self, name: Str) -> Size {
   if room == @rooms.size { @rooms.push(name) }
   room
 }
+
+// Returns the positions of all the containers that an entry is in, outermost first.
+pub fn Inventory.containers_of(self, at: Size) -> List<Size> {
+  require at < @entries.size
+
+  var containers = List<Size>(), inner = at
+  while @entries[inner].container is some(outer) {
+    containers.push(outer)
+    inner = outer
+  }
+
+  containers.reverse()
+  containers
+}
