@@ -34,3 +34,25 @@ pub fn text(grams: i128) -> Text {
   while places.ends_with("0") { _ = places.pop() }
   if places.is_empty() { "{grams / 1000} kg" } else { "{grams / 1000}.{places} kg" }
 }
+
+// A sum of figures, some of which may be missing.
+pub data Total {
+  // The sum of the known figures. An i128 holds the sum of any list of them.
+  grams: i128 = 0,
+  // How many figures are missing.
+  missing: Int = 0,
+}
+
+pub fn Total.of(figure: Grams?) -> Total {
+  if figure is some(grams) { Total { grams } } else { Total { missing: 1 } }
+}
+
+pub fn Total.plus(self, other: Total) -> Total {
+  Total { grams: @grams + other.grams, missing: @missing + other.missing }
+}
+
+pub fn Total.describe(self) -> Text {
+  if @missing == 0 { return text(@grams) }
+
+  "at least {text(@grams)} (incomplete: {@missing.with_noun("weight", "weights")} missing)"
+}

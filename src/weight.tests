@@ -39,3 +39,14 @@ test "a weight is written without trailing zeros" {
 }
 
 test "a weight reads back as it was written" (grams: Grams) { expect parse(text(grams)) == grams }
+
+test "a total with a missing figure is marked incomplete" {
+  expect Total.of(1500).plus(Total.of(0)).describe() == "1.5 kg"
+  expect Total.of(1500).plus(Total.of(none)).describe()
+    == "at least 1.5 kg (incomplete: 1 weight missing)"
+}
+
+test "a total may be larger than any figure" {
+  largest = Total.of(Int.max_value())
+  expect largest.plus(largest).describe() == "18446744073709551.614 kg"
+}
