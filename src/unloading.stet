@@ -1,26 +1,38 @@
-// Decides which list each entry goes on.
+// Decides which list each entry goes on, and what each list weighs.
 import ./inventory { Inventory }
+import ./weighing { Share }
+import ./weight { Total }
 
 pub data Row {
   // A position in the inventory's entries.
   entry: Size,
+  share: Share,
 }
 
-pub data UnloadingList { rows: List<Row> = [] }
+pub data UnloadingList { rows: List<Row> = [], total: Total = Total {} }
 
 pub data Plan {
   // One for each of the inventory's rooms, in the same order, and then one for things with no room.
   lists: List<UnloadingList>,
   // For each entry, the position of its list.
   destinations: List<Size>,
+  total: Total,
 }
 
+// A gross weight is never divided. It all counts on its container's list, even if some of the
+// contents go on other lists.
 pub fn plan(load: Inventory) -> Plan {
   destinations = find_destinations(load)
-  var lists = List.filled(load.rooms.size + 1, UnloadingList {})
-  for at, destination in destinations { lists[destination].rows.push(Row { entry: at }) }
+  shares = weighing.shares(load)
+  var lists = List.filled(load.rooms.size + 1, UnloadingList {}), total = Total {}
+  for at, share in shares {
+    edit list = lists[destinations[at]]
+    list.rows.push(Row { entry: at, share })
+    list.total = list.total.plus(share.total())
+    total = total.plus(share.total())
+  }
 
-  Plan { lists, destinations }
+  Plan { lists, destinations, total }
 }
 
 fn find_destinations(load: Inventory) -> List<Size> {

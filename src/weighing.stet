@@ -1,6 +1,6 @@
 // Works out what things weigh.
 import ./inventory { Inventory }
-import ./weight { Total }
+import ./weight { Grams, Total }
 
 // Returns what each entry weighs with everything that's in it.
 pub fn full_weights(load: Inventory) -> List<Total> {
@@ -14,4 +14,42 @@ pub fn full_weights(load: Inventory) -> List<Total> {
   }
 
   weights
+}
+
+// How an entry's weight enters the totals.
+pub type Share =
+  | counted(Grams)  // Its gross weight if it has one, or else its own.
+  | missing
+  | included_in(Size)  // The outermost container around it that has a gross weight.
+
+pub fn Share.total(self) -> Total {
+  match self {
+    :counted(grams) => Total { grams }
+    :missing => Total { missing: 1 }
+    :included_in(_) => Total {}
+  }
+}
+
+// Divides the load's weight among its entries.
+pub fn shares(load: Inventory) -> List<Share> {
+  var found = List<Share>()
+  for entry in load.entries {
+    var share: Share = if (entry.gross else entry.own) is some(grams) {
+      :counted(grams)
+    } else {
+      :missing
+    }
+
+    if entry.container is some(outer) {
+      if found[outer] is :included_in(weighed) {
+        share = :included_in(weighed)
+      } else if load.entries[outer].gross is not none {
+        share = :included_in(outer)
+      }
+    }
+
+    found.push(share)
+  }
+
+  found
 }

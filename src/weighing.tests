@@ -24,3 +24,22 @@ test "missing item weights and empty weights are counted, at any depth" {
   expect first_weight("crate A\n carton B | empty = 1 kg\n  item c\n carton D")
     == Total { grams: 1000, missing: 3 }
 }
+
+test "only the outermost gross weight is counted" {
+  text = """
+    crate A | empty = 5 kg
+      crate B | gross = 30 kg | empty = 4 kg
+        carton C | gross = 10 kg
+          item d | weight = 4 kg
+          item e
+      item f
+    """
+  expect shares(read_inventory(text)) == [
+    :counted(5000),
+    :counted(30_000),
+    :included_in(1),
+    :included_in(1),
+    :included_in(1),
+    :missing,
+  ]
+}
