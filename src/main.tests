@@ -4,10 +4,12 @@ import server/scenarios { CommandResult, run_command }
 const lamp = "item Lamp | room = Study | weight = 2 kg\n"
 const lamp_report = """
   Room: Study
-    line  what
-       1  item Lamp
+    line  counted  what
+       1     2 kg  item Lamp
+    Total: 2 kg
 
   Whole load: 1 item, 0 cartons, 0 crates
+  Total: 2 kg
 
   """
 
@@ -33,7 +35,7 @@ test "a byte-order mark, CR LF and a missing last newline are accepted" with sce
 test "an empty inventory has no lists" with scenarios {
   with_tool(() => {
     expect run_command("", input: "")
-      == CommandResult { stdout: "Whole load: 0 items, 0 cartons, 0 crates\n" }
+      == CommandResult { stdout: "Whole load: 0 items, 0 cartons, 0 crates\nTotal: 0 kg\n" }
   })
 }
 

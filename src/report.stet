@@ -1,41 +1,94 @@
 // Writes the unloading lists for people to read.
 import ./inventory { Entry, Inventory }
 import ./unloading { Plan, Row }
+import ./weighing { Share }
+import ./weight { Total }
+
+type Report {
+  load: read Inventory,
+  plan: Plan,
+  full_weights: List<Total>,
+  line_width: Int,
+  counted_width: Int,
+}
 
 // Passes the report to `print`, a line at a time.
 pub fn write<E>(load: Inventory, print: fn(Str) fails E) {
-  plan = unloading.plan(load)
-  line_width = max("line".size, "{load.entries.last()?.line_number else 0}".size)
-  for at, list in plan.lists {
+  report = Report.new(load)
+  for at, list in report.plan.lists {
     if list.rows.is_empty() { continue }
 
     print(if load.rooms.get(at) is some(room) { "Room: {room}" } else { "No room" })
-    print("  {"line".pad_start(line_width)}  what")
+    print(report.columns("line", "counted", "what"))
     for row in list.rows {
-      line_number = "{load.entries[row.entry].line_number}"
-      print("  {line_number.pad_start(line_width)}  {describe(load, plan, row)}")
+      line_number = load.entries[row.entry].line_number
+      print(report.columns("{line_number}", counted_cell(load, row.share), report.describe(row)))
     }
 
+    print("  Total: {list.total.describe()}")
     print("")
   }
 
   print("Whole load: {census(load)}")
+  print("Total: {report.plan.total.describe()}")
+}
+
+fn Report.new(load: Inventory) -> Report {
+  plan = unloading.plan(load)
+  var line_width = "line".size, counted_width = "counted".size
+  for list in plan.lists {
+    for row in list.rows {
+      line_width = max(line_width, "{load.entries[row.entry].line_number}".size)
+      counted_width = max(counted_width, counted_cell(load, row.share).size)
+    }
+  }
+
+  Report { load, plan, full_weights: weighing.full_weights(load), line_width, counted_width }
+}
+
+fn Report.columns(self, line: Str, counted: Str, what: Str) -> Text {
+  "  {line.pad_start(@line_width)}  {counted.pad_start(@counted_width)}  {what}"
+}
+
+// The weights in this column add up to the list's total. Any other weight goes in a note.
+fn counted_cell(load: Inventory, share: Share) -> Text {
+  match share {
+    :counted(grams) => weight.text(grams)
+    :missing => "missing"
+    :included_in(weighed) => "in line {load.entries[weighed].line_number}"
+  }
 }
 
 // Names a row's thing, indented under those of its containers that are on the same list.
-fn describe(load: Inventory, plan: Plan, row: Row) -> Text {
-  entry = load.entries[row.entry]
-  destination = plan.destinations[row.entry]
-  containers = load.containers_of(row.entry)
-  depth = containers.count(outer => plan.destinations[outer] == destination)
+fn Report.describe(self, row: Row) -> Text {
+  entry = @load.entries[row.entry]
+  destination = @plan.destinations[row.entry]
+  containers = @load.containers_of(row.entry)
+  depth = containers.count(outer => @plan.destinations[outer] == destination)
 
-  var text = "  ".repeat(depth) + label(entry)
-  if entry.container is some(outer) and plan.destinations[outer] != destination {
-    path = containers.map(at => label(load.entries[at])).join(" > ")
-    text.add("; take from {path} (line {load.entries[outer].line_number})")
+  var notes = List<Text>()
+  if @weight_note(row) is some(note) { notes.push(note) }
+  if entry.container is some(outer) and @plan.destinations[outer] != destination {
+    path = containers.map(at => label(@load.entries[at])).join(" > ")
+    notes.push("take from {path} on line {@load.entries[outer].line_number}")
   }
 
-  text
+  name = "  ".repeat(depth) + label(entry)
+  if notes.is_empty() { name } else { "{name}  [{notes.join("; ")}]" }
+}
+
+// Says what the thing weighs, where the counted column doesn't.
+fn Report.weight_note(self, row: Row) -> Text? {
+  entry = @load.entries[row.entry]
+  full = @full_weights[row.entry].describe()
+  is_included = row.share is :included_in(_)
+  if entry.kind == :item {
+    if is_included and entry.own is not none { "weighs {full}" } else { none }
+  } else if entry.gross is not none {
+    if is_included { "gross weight {full}" } else { "gross weight" }
+  } else {
+    if is_included { "with contents {full}" } else { "empty weight; with contents {full}" }
+  }
 }
 
 fn label(entry: Entry) -> Text { "{entry.kind.name} {entry.name}" }

@@ -8,32 +8,59 @@ fn report_on(text: Str) -> Text {
 
 test "a thing takes the room of the nearest container that has one" {
   text = """
-    item Bicycle
-    crate C1 | room = Kitchen
-      carton Books | room = Study
-        carton Atlases
-          item Europe
-        item Recipes | room = Kitchen
+    item Bicycle | weight = 11 kg
+    crate C1 | room = Kitchen | empty = 5 kg
+      carton Books | room = Study | empty = 0.5 kg
+        carton Atlases | empty = 0.25 kg
+          item Europe | weight = 2 kg
+        item Recipes | room = Kitchen | weight = 1 kg
       item Kettle
     """
   expect report_on(text) == """
     Room: Kitchen
-      line  what
-         2  crate C1
-         6    item Recipes; take from crate C1 > carton Books (line 3)
-         7    item Kettle
+      line  counted  what
+         2     5 kg  crate C1  [empty weight; with contents at least 8.75 kg (incomplete: 1 weight missing)]
+         6     1 kg    item Recipes  [take from crate C1 > carton Books on line 3]
+         7  missing    item Kettle
+      Total: at least 6 kg (incomplete: 1 weight missing)
 
     Room: Study
-      line  what
-         3  carton Books; take from crate C1 (line 2)
-         4    carton Atlases
-         5      item Europe
+      line  counted  what
+         3   0.5 kg  carton Books  [empty weight; with contents 3.75 kg; take from crate C1 on line 2]
+         4  0.25 kg    carton Atlases  [empty weight; with contents 2.25 kg]
+         5     2 kg      item Europe
+      Total: 2.75 kg
 
     No room
-      line  what
-         1  item Bicycle
+      line  counted  what
+         1    11 kg  item Bicycle
+      Total: 11 kg
 
     Whole load: 4 items, 2 cartons, 1 crate
+    Total: at least 19.75 kg (incomplete: 1 weight missing)
+    """
+}
+
+test "what a gross weight includes is shown, and isn't counted or missed" {
+  text = """
+    crate C1 | room = Kitchen | gross = 40 kg
+      carton Pans | gross = 9 kg
+        item Wok
+      carton Mugs | empty = 1 kg
+        item Mug | weight = 0.3 kg
+    """
+  expect report_on(text) == """
+    Room: Kitchen
+      line    counted  what
+         1      40 kg  crate C1  [gross weight]
+         2  in line 1    carton Pans  [gross weight 9 kg]
+         3  in line 1      item Wok
+         4  in line 1    carton Mugs  [with contents 1.3 kg]
+         5  in line 1      item Mug  [weighs 0.3 kg]
+      Total: 40 kg
+
+    Whole load: 2 items, 2 cartons, 1 crate
+    Total: 40 kg
     """
 }
 
