@@ -1,5 +1,6 @@
 // Writes the unloading lists for people to read.
 import ./inventory { Entry, Inventory }
+import ./splits { Splits }
 import ./unloading { Plan, Row }
 import ./weighing { Share }
 import ./weight { Total }
@@ -7,6 +8,7 @@ import ./weight { Total }
 type Report {
   load: read Inventory,
   plan: Plan,
+  splits: Splits,
   full_weights: List<Total>,
   line_width: Int,
   counted_width: Int,
@@ -26,6 +28,7 @@ pub fn write<E>(load: Inventory, print: fn(Str) fails E) {
     }
 
     print("  Total: {list.total.describe()}")
+    for caveat in report.caveats(at) { print("  {caveat}") }
     print("")
   }
 
@@ -43,7 +46,24 @@ fn Report.new(load: Inventory) -> Report {
     }
   }
 
-  Report { load, plan, full_weights: weighing.full_weights(load), line_width, counted_width }
+  full_weights = weighing.full_weights(load)
+  Report { load, splits: splits.find(load, plan), plan, full_weights, line_width, counted_width }
+}
+
+// Says where a list's total isn't the weight of just the things on it.
+fn Report.caveats(self, list: Size) -> List<Text> {
+  var caveats = List<Text>()
+  if @splits.counted_for_others[list] > 0 {
+    things = @splits.counted_for_others[list].with_noun("thing", "things")
+    caveats.push("This includes {things} on other lists, weighed with a container on this one.")
+  }
+
+  if @splits.counted_elsewhere[list] > 0 {
+    things = @splits.counted_elsewhere[list].with_noun("thing", "things")
+    caveats.push("This leaves out {things} above, weighed with a container on another list.")
+  }
+
+  caveats
 }
 
 fn Report.columns(self, line: Str, counted: Str, what: Str) -> Text {
@@ -68,6 +88,7 @@ fn Report.describe(self, row: Row) -> Text {
 
   var notes = List<Text>()
   if @weight_note(row) is some(note) { notes.push(note) }
+  if @splits.is_mixed[row.entry] { notes.push("holds things for other lists") }
   if entry.container is some(outer) and @plan.destinations[outer] != destination {
     path = containers.map(at => label(@load.entries[at])).join(" > ")
     notes.push("take from {path} on line {@load.entries[outer].line_number}")
