@@ -66,3 +66,24 @@ test "the contents of a bad line aren't blamed for it" {
   expect complaints("item a\nbox B\n  item c\n  item d")
     == ["line 2: expected item, carton or crate, but found 'box'"]
 }
+
+test "a damaged inventory is refused by line number, or else loses no line" (
+  position: u16,
+  new_byte: u8?,
+) {
+  var input = copy "crate A | gross = 9.5 kg\n  carton B | room = Hall\n    item c\n  item d".bytes
+  at = Int(position) % input.size
+  if new_byte is some(byte) { input[at] = byte } else { _ = input.remove(at) }
+
+  var reading = Reader.new()
+  lines = input.split('\n').list()
+  for line in lines { reading.read(line) }
+
+  found = reading.finish() catch invalid {
+    expect invalid.violations.all(violation => 1 <= violation.line_number <= lines.size)
+    return
+  }
+
+  expect found.entries.size
+    == lines.count(line => not line.trim().is_empty() and not line.trim().starts_with("#"))
+}
