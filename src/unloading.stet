@@ -1,5 +1,6 @@
 // Decides which list each entry goes on, and what each list weighs.
 import ./inventory { Inventory }
+import ./rules
 import ./weighing { Share }
 import ./weight { Total }
 
@@ -22,10 +23,28 @@ pub data Plan {
 // A gross weight is never divided. It all counts on its container's list, even if some of the
 // contents go on other lists.
 pub fn plan(load: Inventory) -> Plan {
+  claim result.lists.size == load.rooms.size + 1
+
+  // Each list has just the entries that are bound for its room, in the file's order.
+  claim every room, list in result.lists {
+    list.rows.map(row => row.entry)
+      == range_list(0, load.entries.size).filter(at => rules.destination(load, at) == room)
+  }
+
+  // Nothing is left on the truck, or looked for twice.
+  claim every at in 0..load.entries.size {
+    result.lists.sum(list => list.rows.count(row => row.entry == at)) == 1
+  }
+
   destinations = find_destinations(load)
   shares = weighing.shares(load)
   var lists = List.filled(load.rooms.size + 1, UnloadingList {}), total = Total {}
   for at, share in shares {
+    invariant every entry in 0..shares.size {
+      lists.sum(list => list.rows.count(row => row.entry == entry))
+        == if entry < at { 1 } else { 0 }
+    }
+
     edit list = lists[destinations[at]]
     list.rows.push(Row { entry: at, share })
     list.total = list.total.plus(share.total())
@@ -36,6 +55,11 @@ pub fn plan(load: Inventory) -> Plan {
 }
 
 fn find_destinations(load: Inventory) -> List<Size> {
+  claim result.size == load.entries.size
+  claim every at, found in result {
+    found == rules.destination(load, at) and found <= load.rooms.size
+  }
+
   var destinations = List<Size>()
   for entry in load.entries {
     inherited = if entry.container is some(outer) { destinations[outer] } else { load.rooms.size }

@@ -32,6 +32,8 @@ pub fn Share.total(self) -> Total {
 
 // Divides the load's weight among its entries.
 pub fn shares(load: Inventory) -> List<Share> {
+  claim result.size == load.entries.size
+
   var found = List<Share>()
   for entry in load.entries {
     var share: Share = if (entry.gross else entry.own) is some(grams) {
