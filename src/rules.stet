@@ -1,6 +1,7 @@
 // The rules of SPEC.md, in the terms that claims use. None of this runs, and it calls none of the
 // code that it judges.
 import ./inventory { Inventory }
+import ./weight { Grams, Total }
 
 // The position of an entry's list: that of its own room, or else its container's list, or else the
 // one that follows all the rooms.
@@ -10,4 +11,44 @@ pub spec fn destination(load: Inventory, at: Int) -> Int {
   entry = load.entries.get(at) else return load.rooms.size
   if entry.room is some(room) { return room }
   if entry.container is some(outer) { destination(load, outer) } else { load.rooms.size }
+}
+
+// Known grams and missing figures add up by the same rules, so each rule is stated once for both.
+pub type Measure = known_grams | missing_figures
+
+pub spec fn of_total(total: Total, measure: Measure) -> Int {
+  match measure {
+    :known_grams => total.grams
+    :missing_figures => total.missing
+  }
+}
+
+pub spec fn of_figure(figure: Grams?, measure: Measure) -> Int {
+  match measure {
+    :known_grams => figure else 0
+    :missing_figures => if figure is none { 1 } else { 0 }
+  }
+}
+
+// What an entry weighs: its gross weight, or without one, its own weight plus its contents.
+pub spec fn full_weight(load: Inventory, at: Int, measure: Measure) -> Int {
+  decreases (max(load.entries.size - at, 0), 0)
+
+  entry = load.entries.get(at) else return 0
+  if entry.gross is not none { return of_figure(entry.gross, measure) }
+  of_figure(entry.own, measure) + contents_weight(load, at, at + 1, measure)
+}
+
+// Stands for the truck, which holds whatever is in no container.
+pub const truck = -1
+
+pub spec fn holder(load: Inventory, at: Int) -> Int { load.entries.get(at)?.container else truck }
+
+// What the entries that are directly in `outer` weigh, from position `from` on.
+pub spec fn contents_weight(load: Inventory, outer: Int, from: Int, measure: Measure) -> Int {
+  decreases (max(load.entries.size - from, 0), 1)
+
+  if from >= load.entries.size { return 0 }
+  first = if holder(load, from) == outer { full_weight(load, from, measure) } else { 0 }
+  first + contents_weight(load, outer, from + 1, measure)
 }
