@@ -52,3 +52,17 @@ pub spec fn contents_weight(load: Inventory, outer: Int, from: Int, measure: Mea
   first = if holder(load, from) == outer { full_weight(load, from, measure) } else { 0 }
   first + contents_weight(load, outer, from + 1, measure)
 }
+
+// Whether some container around an entry, at any depth, has a gross weight.
+pub spec fn is_in_gross(load: Inventory, at: Int) -> Bool {
+  decreases max(at, 0)
+
+  outer = load.entries.get(at)?.container else return false
+  load.entries[outer].gross is not none or is_in_gross(load, outer)
+}
+
+// What an entry adds to its list's total.
+pub spec fn share(load: Inventory, at: Int, measure: Measure) -> Int {
+  entry = load.entries.get(at) else return 0
+  if is_in_gross(load, at) { 0 } else { of_figure(entry.gross else entry.own, measure) }
+}

@@ -1,6 +1,7 @@
 // Decides which list each entry goes on, and what each list weighs.
+import ./conservation
 import ./inventory { Inventory }
-import ./rules
+import ./rules { Measure }
 import ./weighing { Share }
 import ./weight { Total }
 
@@ -36,10 +37,41 @@ pub fn plan(load: Inventory) -> Plan {
     result.lists.sum(list => list.rows.count(row => row.entry == at)) == 1
   }
 
+  claim every list in result.lists {
+    every row in list.rows { weighing.is_share_of(load, row.entry, row.share) }
+  }
+
+  // A list's total is the shares of the entries that are bound for its room.
+  claim every room, list in result.lists {
+    every measure: Measure {
+      rules.of_total(list.total, measure)
+        == range_list(0, load.entries.size).sum(at => if rules.destination(load, at) == room {
+          rules.share(load, at, measure)
+        } else {
+          0
+        })
+    }
+  }
+
+  // No weight is counted twice or lost, however the containers are split among rooms.
+  claim every measure: Measure {
+    result.lists.sum(list => rules.of_total(list.total, measure))
+      == rules.of_total(result.total, measure)
+  }
+
+  claim every measure: Measure {
+    rules.of_total(result.total, measure) == rules.contents_weight(load, rules.truck, 0, measure)
+  }
+
   destinations = find_destinations(load)
   shares = weighing.shares(load)
   var lists = List.filled(load.rooms.size + 1, UnloadingList {}), total = Total {}
   for at, share in shares {
+    invariant every measure: Measure {
+      rules.of_total(total, measure)
+        == range_list(0, at).sum(done => rules.share(load, done, measure))
+    }
+
     invariant every entry in 0..shares.size {
       lists.sum(list => list.rows.count(row => row.entry == entry))
         == if entry < at { 1 } else { 0 }
@@ -51,6 +83,8 @@ pub fn plan(load: Inventory) -> Plan {
     total = total.plus(share.total())
   }
 
+  proof conservation.shares_add_up(load, :known_grams)
+  proof conservation.shares_add_up(load, :missing_figures)
   Plan { lists, destinations, total }
 }
 

@@ -51,9 +51,19 @@ pub fn Share.total(self) -> Total {
   }
 }
 
+pub spec fn is_share_of(load: Inventory, at: Int, share: Share) -> Bool {
+  entry = load.entries.get(at) else return false
+  match share {
+    :counted(grams) => not rules.is_in_gross(load, at) and (entry.gross else entry.own) == grams
+    :missing => not rules.is_in_gross(load, at) and entry.gross is none and entry.own is none
+    :included_in(_) => rules.is_in_gross(load, at)
+  }
+}
+
 // Divides the load's weight among its entries.
 pub fn shares(load: Inventory) -> List<Share> {
   claim result.size == load.entries.size
+  claim every at, share in result { is_share_of(load, at, share) }
 
   var found = List<Share>()
   for entry in load.entries {
