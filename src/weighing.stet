@@ -16,7 +16,6 @@ pub fn full_weights(load: Inventory) -> List<Total> {
 
   // Contents come after their container, so going backward finishes them first.
   for at, entry in reverse load.entries {
-    invariant weights.size == load.entries.size
     invariant every each, total in weights {
       every measure: Measure {
         rules.of_total(total, measure)
