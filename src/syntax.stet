@@ -62,8 +62,9 @@ table takes(kind: Kind, field: Field) -> Bool {
 // Returns whether a line is blank or a comment. One that isn't clean text is never skipped, so that
 // `parse` reports it.
 pub fn is_skipped(line: [u8]) -> Bool {
-  text = unicode.trim(line.utf8() else return false)
-  (text.is_empty() or text.starts_with("#")) and is_safe_to_show(text)
+  raw = line.utf8() else return false
+  text = unicode.trim(raw)
+  (text.is_empty() or text.starts_with("#")) and is_safe_to_show(raw)
 }
 
 fn is_safe_to_show(text: Str) -> Bool {
