@@ -16,3 +16,14 @@
 5. No weight is counted twice or lost: the lists' totals add up to what the whole load weighs.
 6. A total is marked incomplete exactly when a figure that it needs is missing.
 7. An inventory that breaks the format gives no lists, and each bad line is reported by its number.
+
+## Other rules
+- Rooms are listed in order of first mention, and spelled as they were there. The list of things with
+  no room comes last, and is left out if it's empty. Each list keeps the file's order.
+- A container is listed like an item. Its empty or gross weight counts on its own list, which is the
+  one for no room if it has none, even if all of its contents have rooms.
+- Where gross weights nest, only the outermost counts. An inner one is only shown.
+- A figure that's missing inside a gross weight doesn't make any list's total incomplete.
+- An inventory with nothing in it is valid, and weighs 0 kg.
+- Whether a thing may be inside a bad line is checked only once that line is mended.
+- A weight of more than 2^63 - 1 grams is a violation. Totals may be larger.

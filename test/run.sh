@@ -1,0 +1,45 @@
+#!/bin/sh
+# Runs the built program, $PROGRAM, on large and deep inventories, and with nowhere to write.
+set -eu
+
+expect_line() {
+  grep -qxF -- "$2" "$1" || { echo "expected '$2' in $1, which ends: $(tail -n 3 "$1")"; exit 1; }
+}
+
+expect_equal() {
+  [ "$1" = "$2" ] || { echo "$3: expected $2, but got $1"; exit 1; }
+}
+
+# A million lines. Each crate has its own room, and 99 items of which one goes to the hall. Half of
+# the crates are weighed at 200 kg, and the others come to 5 + 99 * 1.25 = 128.75 kg.
+awk 'BEGIN {
+  for (crate = 0; crate < 10000; crate++) {
+    print "crate C" crate " | room = R" crate " | " (crate % 2 ? "gross = 200 kg" : "empty = 5 kg")
+    for (item = 0; item < 99; item++) {
+      print "  item I" item " | weight = 1.25 kg" (item ? "" : " | room = Hall")
+    }
+  }
+}' > large
+"$PROGRAM" large > out
+expect_line out 'Whole load: 990000 items, 0 cartons, 10000 crates'
+expect_line out 'Total: 1643750 kg'
+expect_line out '  Total: 6250 kg'
+expect_equal "$(grep -c '^ *[0-9]' out)" 1000000 rows
+expect_equal "$(awk '/^  Total:/ { sum += $2 } END { printf "%.2f", sum }' out)" 1643750.00 totals
+
+# Five thousand cartons, each inside the last, through a pipe.
+awk 'BEGIN {
+  for (depth = 0; depth < 5000; depth++) {
+    print indent "carton C | empty = 1 kg" (depth ? "" : " | room = Attic")
+    indent = indent " "
+  }
+  print indent "item Ring"
+}' | "$PROGRAM" > out
+expect_line out '  Total: at least 5000 kg (incomplete: 1 weight missing)'
+expect_equal "$(grep -c '^Room: \|^No room' out)" 1 lists
+
+if [ -w /dev/full ]; then
+  code=0
+  echo 'item Lamp' | "$PROGRAM" > /dev/full 2> err || code=$?
+  expect_equal "$code" 101 'exit code when the output is lost'
+fi
