@@ -21,7 +21,7 @@ awk 'BEGIN {
   }
 }' > large
 "$PROGRAM" large > out
-expect_line out 'Whole load: 990000 items, 0 cartons, 10000 crates'
+expect_line out 'Whole load: 990,000 items, 0 cartons, 10,000 crates'
 expect_line out 'Total: 1643750 kg'
 expect_line out '  Total: 6250 kg'
 expect_equal "$(grep -c '^ *[0-9]' out)" 1000000 rows
