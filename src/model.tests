@@ -1,42 +1,15 @@
-// Compares the printed report with a model that's written from SPEC.md. The model works on a tree,
-// by recursion, and calls none of the program's code.
+// Compares the whole printed report with a model that's written from SPEC.md, NOTES.md and
+// README.md. The model works on a tree, by recursion, and calls none of the program's code.
 import ./helpers { read_inventory }
 import ./report
-
-type Room = attic | hall | study
-type Figure = Int where 0 <= it <= 99_999
-
-// In the model, any container is a carton.
-type Packed = item(Room?, Figure?) | carton(Room?, Weights, List<Packed>)
-data Weights { empty: Figure?, gross: Figure? }
-
-// Generated lists of steps nest more deeply than generated trees do.
-type Step = add_item(Room?, Figure?) | open(Room?, Weights) | close
-
-fn pack(steps: [Step], edit next: Int) -> List<Packed> {
-  var things = List<Packed>()
-  while steps.get(next) is some(step) {
-    next += 1
-    match step {
-      :add_item(room, figure) => things.push(:item(room, figure))
-      :open(room, weights) => things.push(:carton(room, weights, pack(steps, edit next)))
-      :close => break
-    }
-  }
-
-  things
-}
+import ./samples { Kind, Packed, Sample, Spelling, Step, kilograms }
 
 // Returns the known grams, and how many figures are missing.
 fn weigh(things: [Packed]) -> (Int, Int) {
   var grams = 0, missing = 0
   for thing in things {
-    (figure, inside) = match thing {
-      :item(_, figure) => (figure, (0, 0))
-      :carton(_, weights, _) if weights.gross is not none => (weights.gross, (0, 0))
-      :carton(_, weights, contents) => (weights.empty, weigh(contents))
-    }
-
+    figure = thing.details.gross else thing.details.own
+    inside = if thing.details.gross is none { weigh(thing.contents) } else { (0, 0) }
     grams += (figure else 0) + inside.0
     missing += (if figure is none { 1 } else { 0 }) + inside.1
   }
@@ -44,94 +17,143 @@ fn weigh(things: [Packed]) -> (Int, Int) {
   (grams, missing)
 }
 
-fn kilograms(grams: Int) -> Text { "{F64(grams) / 1000.0} kg" }
+fn counted_noun(count: Int, noun: Str) -> Text {
+  if count == 1 { "1 {noun}" } else { "{count} {noun}s" }
+}
 
 fn total_text(grams: Int, missing: Int) -> Text {
   if missing == 0 { return kilograms(grams) }
-  noun = if missing == 1 { "weight" } else { "weights" }
-  "at least {kilograms(grams)} (incomplete: {missing} {noun} missing)"
+  "at least {kilograms(grams)} (incomplete: {counted_noun(missing, "weight")} missing)"
 }
 
-fn field(name: Str, figure: Figure?) -> Text {
-  if figure is some(grams) { " | {name} = {kilograms(grams)}" } else { "" }
+// A container around the thing that's being listed.
+data Outer { line_number: Int, label: Text, room: Int?, is_weighed: Bool }
+
+// What the report should say of one thing.
+data Expected {
+  line_number: Int,
+  kind: Kind,
+  spelling: Spelling?,
+  room: Int?,
+  // The room on whose list its weight is counted.
+  counted_in: Int?,
+  counted: Text,
+  grams: Int,
+  what: Text,
 }
 
-// A line of the inventory, and what the report should say of it.
-data Expected { source: Text, heading: Text, counted: Text, grams: Int, note: Text }
+fn holds_another_room(thing: Packed, room: Int?) -> Bool {
+  thing.contents.any(
+    inner => (inner.details.room is some(own) and room != own.room)
+      or holds_another_room(inner, room)
+  )
+}
 
-fn walk(
-  things: [Packed],
-  depth: Int,
-  inherited: Room?,
-  weighed_on: Int?,
-  edit lines: List<Expected>,
-) {
+fn weight_note(thing: Packed, is_included: Bool) -> Text? {
+  (grams, missing) = weigh([thing])
+  full = total_text(grams, missing)
+  match (thing.kind, thing.details.gross, is_included) {
+    (:item, _, true) if missing == 0 => "weighs {full}"
+    (:item, _, _) => none
+    (_, some(_), true) => "gross weight {full}"
+    (_, some(_), false) => "gross weight"
+    (_, none, true) => "with contents {full}"
+    (_, none, false) => "empty weight; with contents {full}"
+  }
+}
+
+// `around` has the containers that these things are in, outermost first.
+fn walk(things: [Packed], edit around: List<Outer>, edit rows: List<Expected>) {
   for thing in things {
-    line_number = lines.size + 1
-    (head, own_room, figure) = match thing {
-      :item(room, figure) => ("item x{field("weight", figure)}", room, figure)
-      :carton(room, weights, _) => (
-        "carton x{field("empty", weights.empty)}{field("gross", weights.gross)}",
-        room,
-        weights.gross else weights.empty,
-      )
+    label = "{thing.kind.name} {thing.details.name.shown}"
+    room = thing.details.room?.room else around.last()?.room
+    figure = thing.details.gross else thing.details.own
+    weighed = around.first_where(outer => outer.is_weighed)
+
+    var notes = List<Text>()
+    if weight_note(thing, weighed is not none) is some(note) { notes.push(note) }
+    if holds_another_room(thing, room) { notes.push("holds things for other lists") }
+    if around.last() is some(holder) and holder.room != room {
+      path = around.map(outer => outer.label).join(" > ")
+      notes.push("take from {path} on line {holder.line_number}")
     }
 
-    room = own_room else inherited
-    (full_grams, full_missing) = weigh([thing])
-    is_added_up = thing is :carton(_, weights, _) and weights.gross is none
-    lines.push(Expected {
-      source: " ".repeat(depth)
-        + head
-        + (if own_room is some(own) { " | room = {own.name}" } else { "" }),
-      heading: if room is some(found) { "Room: {found.name}" } else { "No room" },
-      counted: match (weighed_on, figure) {
-        (some(outer), _) => "in line {outer}"
+    rows.push(Expected {
+      line_number: thing.line_number,
+      kind: thing.kind,
+      spelling: thing.details.room,
+      room,
+      counted_in: if weighed is some(outer) { outer.room } else { room },
+      counted: match (weighed?.line_number, figure) {
+        (some(line_number), _) => "in line {line_number}"
         (none, some(grams)) => kilograms(grams)
         (none, none) => "missing"
       },
-      grams: if weighed_on is none { figure else 0 } else { 0 },
-      note: if is_added_up { "with contents {total_text(full_grams, full_missing)}" } else { "" },
+      grams: if weighed is none { figure else 0 } else { 0 },
+      what: "  ".repeat(around.count(outer => outer.room == room))
+        + label
+        + (if notes.is_empty() { "" } else { "  [{notes.join("; ")}]" }),
     })
 
-    if thing is :carton(_, weights, contents) {
-      weighed_here: Int? = if weights.gross is none { none } else { line_number }
-      walk(contents, depth + 1, room, weighed_on else weighed_here, edit lines)
-    }
+    is_weighed = thing.details.gross is not none
+    around.push(Outer { line_number: thing.line_number, label, room, is_weighed })
+    walk(thing.contents, edit around, edit rows)
+    _ = around.pop()
   }
 }
 
-test "the report agrees with the model" (steps: List<Step>) {
-  var things = List<Packed>(), next = 0, lines = List<Expected>()
-  while next < steps.size { things.append(pack(steps, edit next)) }
-  walk(things, 0, none, none, edit lines)
+fn add_list(heading: Str, room: Int?, all: [Expected], edit lines: List<Text>) {
+  rows = all.filter(row => row.room == room)
+  if rows.is_empty() { return }
 
-  var printed = List<Text>()
-  report.write(
-    read_inventory(lines.map(line => line.source).join("\n")),
-    line => printed.push(line),
-  )
-
-  var heading = "", listed = List<Int>(), listed_grams = 0
-  for text in printed {
-    if not text.starts_with(" ") { heading = text }
-
-    (first_word, rest) = text.trim().cut(' ')
-    if first_word.to_int() is some(line_number) {
-      line = lines[line_number - 1]
-      expect heading == line.heading
-      expect (rest else "").trim().starts_with("{line.counted}  ") and text.contains(line.note)
-      listed.push(line_number)
-    } else if text.strip_prefix("  Total: ") is some(total) {
-      rows = lines.filter(line => line.heading == heading)
-      grams = rows.sum(line => line.grams)
-      expect total == total_text(grams, rows.count(line => line.counted == "missing"))
-      listed_grams += grams
-    }
+  left = max(all.map(row => "{row.line_number}".size).max() else 0, 4)
+  middle = max(all.map(row => row.counted.size).max() else 0, 7)
+  lines.push(heading)
+  lines.push("  {"line".pad_start(left)}  {"counted".pad_start(middle)}  what")
+  for row in rows {
+    number = "{row.line_number}".pad_start(left)
+    lines.push("  {number}  {row.counted.pad_start(middle)}  {row.what}")
   }
 
-  (grams, missing) = weigh(things)
-  expect listed.sorted() == List.filled_by(lines.size, at => at + 1)
-  expect listed_grams == grams
-  expect printed.last() == "Total: {total_text(grams, missing)}"
+  missing = rows.count(row => row.counted == "missing")
+  lines.push("  Total: {total_text(rows.sum(row => row.grams), missing)}")
+
+  carried = all.count(row => row.room != room and row.counted_in == room)
+  if carried > 0 {
+    things = counted_noun(carried, "thing")
+    lines.push("  This includes {things} on other lists, weighed with a container on this one.")
+  }
+
+  left_out = rows.count(row => row.counted_in != room)
+  if left_out > 0 {
+    things = counted_noun(left_out, "thing")
+    lines.push("  This leaves out {things} above, weighed with a container on another list.")
+  }
+
+  lines.push("")
+}
+
+test "the report agrees with the model" (steps: List<Step>) {
+  sample = Sample.new(steps)
+  var rows = List<Expected>(), around = List<Outer>()
+  walk(sample.things, edit around, edit rows)
+
+  var expected = List<Text>(), mentioned = List<Int>()
+  for row in rows {
+    spelling = row.spelling else continue
+    if mentioned.has(spelling.room) { continue }
+    mentioned.push(spelling.room)
+    add_list("Room: {spelling.shown}", spelling.room, rows, edit expected)
+  }
+
+  add_list("No room", none, rows, edit expected)
+  census = Kind.all.map(kind => counted_noun(rows.count(row => row.kind == kind), kind.name))
+  expected.push("Whole load: {census.join(", ")}")
+  (grams, missing) = weigh(sample.things)
+  expected.push("Total: {total_text(grams, missing)}")
+
+  var printed = List<Text>()
+  report.write(read_inventory(sample.lines.join("\n")), line => printed.push(line))
+  expect printed == expected
+  expect rows.sum(row => row.grams) == grams
 }
