@@ -1,8 +1,8 @@
 import ./inventory { Inventory }
 import ./reader { Reader }
 
-pub fn read_inventory(text: Str) -> Inventory {
+pub fn read_inventory(text: [u8]) -> Inventory {
   var input = Reader.new()
-  for line in text.lines() { input.read(line) }
+  for line in text.split('\n') { input.read(line) }
   input.finish()
 }

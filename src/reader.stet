@@ -60,7 +60,10 @@ pub fn Reader.finish(take self) -> Inventory {
 }
 
 fn Reader.add(edit self, line: [u8]) {
-  if syntax.is_skipped(line) { return }
+  if syntax.is_skipped(line) {
+    _ = syntax.clean_text(line) catch problem { fail Problem.bad_syntax(problem) }
+    return
+  }
 
   indent = line.skip(0, " ")
   if line[indent..].decode_char(0) is some((char, _)) and char.is_space() {

@@ -12,7 +12,7 @@ fn nesting(text: Str) -> Text {
     .join(" ")
 }
 
-fn complaints(text: Str) -> List<Text> {
+fn complaints(text: [u8]) -> List<Text> {
   _ = read_inventory(text) catch invalid {
     return invalid.violations.map(violation => violation.message())
   }
@@ -65,6 +65,19 @@ test "every bad line is reported, counting comments and blank lines" {
 test "the contents of a bad line aren't blamed for it" {
   expect complaints("item a\nbox B\n  item c\n  item d")
     == ["line 2: expected item, carton or crate, but found 'box'"]
+}
+
+test "a blank line or a comment with a control character is reported" {
+  expect complaints(each("\u{c}", "# list\u{b}", "  # list\u{1}", "# list\ritem Lamp"))
+    == ["line 1: the line holds a control character or a direction mark"]
+}
+
+test "a bad comment closes nothing, and holds nothing" {
+  comment = concat(["# caf", [u8(0xe9)], "\n"])
+  expect complaints(concat(["crate A\n  carton B\n", comment, "    item c\n  item d"]))
+    == ["line 3: the line isn't UTF-8 text"]
+  expect complaints(concat(["item a\n", comment, "  item b"]))
+    == ["line 2: the line isn't UTF-8 text", "line 3: an item can't be inside the item on line 1"]
 }
 
 test "a damaged inventory is refused by line number, or else loses no line" (

@@ -59,12 +59,21 @@ table takes(kind: Kind, field: Field) -> Bool {
   _                 | _                => false
 }
 
-// Returns whether a line is blank or a comment. One that isn't clean text is never skipped, so that
-// `parse` reports it.
+// Returns whether a line is blank or a comment, even if it isn't clean text.
 pub fn is_skipped(line: [u8]) -> Bool {
-  raw = line.utf8() else return false
+  if line.utf8() is some(text) { is_skipped_text(text) } else { is_skipped_text(line.utf8_lossy()) }
+}
+
+fn is_skipped_text(raw: Str) -> Bool {
   text = unicode.trim(raw)
-  (text.is_empty() or text.starts_with("#")) and is_safe_to_show(raw)
+  text.is_empty() or text.starts_with("#")
+}
+
+// Returns a line's text. Every line has to pass this, even one that's skipped.
+pub fn clean_text(line: [u8]) -> Str {
+  text = line.utf8() else fail Problem.not_utf8
+  if not is_safe_to_show(text) { fail Problem.control_character }
+  text
 }
 
 fn is_safe_to_show(text: Str) -> Bool {
@@ -73,10 +82,7 @@ fn is_safe_to_show(text: Str) -> Bool {
 
 // Reads a line that isn't skipped.
 pub fn parse(line: [u8]) -> Thing {
-  raw = line.utf8() else fail Problem.not_utf8
-  if not is_safe_to_show(raw) { fail Problem.control_character }
-
-  text = unicode.words(raw).join(" ")
+  text = unicode.words(clean_text(line)).join(" ")
   (head, fields) = text.cut('|')
   var thing = parse_head(head.trim())
   if fields is some(rest) {
