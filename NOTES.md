@@ -26,5 +26,7 @@
 - A figure that's missing inside a gross weight doesn't make any list's total incomplete.
 - An inventory with nothing in it is valid, and weighs 0 kg.
 - Whether a thing may be inside a bad line is checked only once that line is mended.
+- A line that's indented with anything but spaces has no known depth. Until it's mended, the lines
+  below it aren't checked against it or against the lines above it, but only against each other.
 - A blank line or a comment that breaks a rule is reported, and has no effect on the nesting.
 - A weight of more than 2^63 - 1 grams is a violation. Totals may be larger.

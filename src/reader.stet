@@ -33,7 +33,12 @@ table can_hold(outer: Kind, inner: Kind) -> Bool {
 
 // A line that later lines may be inside. A bad line opens a level too, with no entry, so that its
 // contents aren't blamed for its mistake.
-type Level { indent: Size, entry: Size? }
+type Level {
+  // If the line isn't indented with plain spaces, there's no telling how deep it is. This is then
+  // none, and any indented line may be inside it or line up with something above it.
+  indent: Size?,
+  entry: Size?,
+}
 
 pub type Reader {
   inventory: Inventory = Inventory.new(),
@@ -67,6 +72,7 @@ fn Reader.add(edit self, line: [u8]) {
 
   indent = line.skip(0, " ")
   if line[indent..].decode_char(0) is some((char, _)) and char.is_space() {
+    @levels = [Level { indent: none, entry: none }]
     fail Problem.not_spaces
   }
 
@@ -87,12 +93,13 @@ fn Reader.add(edit self, line: [u8]) {
 // it then fails.
 fn Reader.open_level(edit self, indent: Size) {
   var closed_indent = indent
-  while @levels.last() is some(level) and level.indent >= indent {
-    closed_indent = level.indent
+  while @levels.last() is some(level) and (level.indent else 0) >= indent {
+    closed_indent = level.indent else 0
     _ = @levels.pop()
   }
 
+  may_line_up = @levels.last() is some(outer) and outer.indent is none
   @levels.push(Level { indent, entry: none })
   if @levels.size == 1 and indent > 0 { fail Problem.no_container }
-  if closed_indent != indent { fail Problem.misaligned }
+  if closed_indent != indent and not may_line_up { fail Problem.misaligned }
 }

@@ -67,6 +67,20 @@ test "the contents of a bad line aren't blamed for it" {
     == ["line 2: expected item, carton or crate, but found 'box'"]
 }
 
+test "the lines below one that's indented with a tab aren't blamed for it" {
+  expect complaints("\tcrate A\n  item b\n  item c") == ["line 1: indent with plain spaces only"]
+  expect complaints("crate A\n  item b\n\tcarton C\n    item d\n  item e")
+    == ["line 3: indent with plain spaces only"]
+}
+
+test "a mistake that doesn't depend on a tab's width is still reported" {
+  expect complaints("crate A\n\titem b\n  item c\n      item d\n    item e") == [
+    "line 2: indent with plain spaces only",
+    "line 4: an item can't be inside the item on line 3",
+    "line 5: the indentation doesn't line up with any enclosing level",
+  ]
+}
+
 test "a blank line or a comment with a control character is reported" {
   expect complaints(each("\u{c}", "# list\u{b}", "  # list\u{1}", "# list\ritem Lamp"))
     == ["line 1: the line holds a control character or a direction mark"]
