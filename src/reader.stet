@@ -100,6 +100,7 @@ fn Reader.open_level(edit self, indent: Size) {
 
   may_line_up = @levels.last() is some(outer) and outer.indent is none
   @levels.push(Level { indent, entry: none })
-  if @levels.size == 1 and indent > 0 { fail Problem.no_container }
+  if indent == 0 { return }
+  if @levels.size == 1 { fail Problem.no_container }
   if closed_indent != indent and not may_line_up { fail Problem.misaligned }
 }

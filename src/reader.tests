@@ -50,6 +50,11 @@ test "bad indentation is reported" {
     == ["line 2: indent with plain spaces only"]
 }
 
+test "a line that isn't indented is never out of line" {
+  expect complaints("  item a\nitem b")
+    == ["line 1: the line is indented, but isn't inside a container"]
+}
+
 test "an item holds nothing, and a carton holds no crate" {
   expect complaints("item a\n item b") == ["line 2: an item can't be inside the item on line 1"]
   expect complaints("item a\n carton B") == ["line 2: a carton can't be inside the item on line 1"]
