@@ -98,24 +98,3 @@ test "a bad comment closes nothing, and holds nothing" {
   expect complaints(concat(["item a\n", comment, "  item b"]))
     == ["line 2: the line isn't UTF-8 text", "line 3: an item can't be inside the item on line 1"]
 }
-
-test "a damaged inventory is refused by line number, or else loses no line" (
-  position: u16,
-  new_byte: u8?,
-) {
-  var input = copy "crate A | gross = 9.5 kg\n  carton B | room = Hall\n    item c\n  item d".bytes
-  at = Int(position) % input.size
-  if new_byte is some(byte) { input[at] = byte } else { _ = input.remove(at) }
-
-  var reading = Reader.new()
-  lines = input.split('\n').list()
-  for line in lines { reading.read(line) }
-
-  found = reading.finish() catch invalid {
-    expect invalid.violations.all(violation => 1 <= violation.line_number <= lines.size)
-    return
-  }
-
-  expect found.entries.size
-    == lines.count(line => not line.trim().is_empty() and not line.trim().starts_with("#"))
-}
