@@ -61,6 +61,21 @@ pub spec fn is_in_gross(load: Inventory, at: Int) -> Bool {
   load.entries[outer].gross is not none or is_in_gross(load, outer)
 }
 
+// Whether `outer` is a container around an entry, at any depth.
+pub spec fn is_inside(load: Inventory, at: Int, outer: Int) -> Bool {
+  decreases max(at, 0)
+
+  nearest = load.entries.get(at)?.container else return false
+  nearest == outer or is_inside(load, nearest, outer)
+}
+
+// Whether `outer` is the outermost container around an entry that has a gross weight.
+pub spec fn is_weighed_with(load: Inventory, at: Int, outer: Int) -> Bool {
+  is_inside(load, at, outer)
+    and load.entries.get(outer)?.gross is not none
+    and not is_in_gross(load, outer)
+}
+
 // What an entry adds to its list's total.
 pub spec fn share(load: Inventory, at: Int, measure: Measure) -> Int {
   entry = load.entries.get(at) else return 0

@@ -26,6 +26,11 @@ pub data Plan {
 pub fn plan(load: Inventory) -> Plan {
   claim result.lists.size == load.rooms.size + 1
 
+  claim result.destinations.size == load.entries.size
+  claim every at, found in result.destinations {
+    found == rules.destination(load, at) and found < result.lists.size
+  }
+
   // Each list has just the entries that are bound for its room, in the file's order.
   claim every room, list in result.lists {
     list.rows.map(row => row.entry)

@@ -55,7 +55,8 @@ pub spec fn is_share_of(load: Inventory, at: Int, share: Share) -> Bool {
   match share {
     :counted(grams) => not rules.is_in_gross(load, at) and (entry.gross else entry.own) == grams
     :missing => not rules.is_in_gross(load, at) and entry.gross is none and entry.own is none
-    :included_in(_) => rules.is_in_gross(load, at)
+    :included_in(weighed) =>
+      rules.is_in_gross(load, at) and rules.is_weighed_with(load, at, weighed)
   }
 }
 
@@ -63,6 +64,11 @@ pub spec fn is_share_of(load: Inventory, at: Int, share: Share) -> Bool {
 pub fn shares(load: Inventory) -> List<Share> {
   claim result.size == load.entries.size
   claim every at, share in result { is_share_of(load, at, share) }
+
+  // Whoever follows "in line N" finds a weight that's counted there.
+  claim every share in result {
+    if share is :included_in(weighed) { result.get(weighed) is some(:counted(_)) }
+  }
 
   var found = List<Share>()
   for entry in load.entries {
