@@ -47,7 +47,14 @@ fn Report.new(load: Inventory) -> Report {
   }
 
   full_weights = weighing.full_weights(load)
-  Report { load, splits: splits.find(load, plan), plan, full_weights, line_width, counted_width }
+  Report {
+    load,
+    splits: splits.find(load, plan.destinations),
+    plan,
+    full_weights,
+    line_width,
+    counted_width,
+  }
 }
 
 // Says where a list's total isn't the weight of just the things on it.

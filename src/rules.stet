@@ -13,6 +13,11 @@ pub spec fn destination(load: Inventory, at: Int) -> Int {
   if entry.container is some(outer) { destination(load, outer) } else { load.rooms.size }
 }
 
+pub spec fn are_destinations(load: Inventory, found: [Size]) -> Bool {
+  found.size == load.entries.size
+    and every at, list in found { list == destination(load, at) and list <= load.rooms.size }
+}
+
 // Known grams and missing figures add up by the same rules, so each rule is stated once for both.
 pub type Measure = known_grams | missing_figures
 
@@ -80,4 +85,30 @@ pub spec fn is_weighed_with(load: Inventory, at: Int, outer: Int) -> Bool {
 pub spec fn share(load: Inventory, at: Int, measure: Measure) -> Int {
   entry = load.entries.get(at) else return 0
   if is_in_gross(load, at) { 0 } else { of_figure(entry.gross else entry.own, measure) }
+}
+
+// Whether anything in a container, at any depth, is on another list than the container.
+pub spec fn is_mixed(load: Inventory, outer: Int) -> Bool {
+  any at in 0..load.entries.size {
+    is_inside(load, at, outer) and destination(load, at) != destination(load, outer)
+  }
+}
+
+// The list whose total includes an entry's weight.
+pub spec fn counted_on(load: Inventory, at: Int) -> Int {
+  decreases max(at, 0)
+
+  if is_in_gross(load, at) { counted_on(load, holder(load, at)) } else { destination(load, at) }
+}
+
+// How many of a list's things are counted on another list.
+pub spec fn counted_elsewhere(load: Inventory, list: Int) -> Int {
+  range_list(0, load.entries.size)
+    .count(at => destination(load, at) == list and counted_on(load, at) != list)
+}
+
+// How many things on other lists are counted on this one.
+pub spec fn counted_for_others(load: Inventory, list: Int) -> Int {
+  range_list(0, load.entries.size)
+    .count(at => destination(load, at) != list and counted_on(load, at) == list)
 }

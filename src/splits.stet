@@ -1,6 +1,8 @@
 // Finds where a container's contents go on other lists than its own, so that the report can say so.
 import ./inventory { Inventory }
-import ./unloading { Plan }
+import ./rules
+import ./strays { has_stray }
+import ./weighing
 
 pub data Splits {
   // For each entry, whether anything in it, at any depth, is on another list.
@@ -11,23 +13,64 @@ pub data Splits {
   counted_for_others: List<Int>,
 }
 
-pub fn find(load: Inventory, plan: Plan) -> Splits {
-  var is_mixed = List.filled(load.entries.size, false)
-  for at, entry in reverse load.entries {
-    outer = entry.container else continue
-    if is_mixed[at] or plan.destinations[at] != plan.destinations[outer] { is_mixed[outer] = true }
-  }
+pub fn find(load: Inventory, destinations: [Size]) -> Splits {
+  proved require rules.are_destinations(load, destinations)
+  claim is_splits_of(load, result)
 
-  var counted_elsewhere = List.filled(plan.lists.size, 0)
-  var counted_for_others = List.filled(plan.lists.size, 0)
-  for at, list in plan.lists {
-    for row in list.rows {
-      if row.share is :included_in(weighed) and plan.destinations[weighed] != at {
-        counted_elsewhere[at] += 1
-        counted_for_others[plan.destinations[weighed]] += 1
-      }
+  var counted_elsewhere = List.filled(load.rooms.size + 1, 0)
+  var counted_for_others = List.filled(load.rooms.size + 1, 0)
+  for at, share in weighing.shares(load) {
+    :included_in(weighed) = share else continue
+    proof counted_with(load, at, weighed)
+    if destinations[weighed] != destinations[at] {
+      counted_elsewhere[destinations[at]] += 1
+      counted_for_others[destinations[weighed]] += 1
     }
   }
 
-  Splits { is_mixed, counted_elsewhere, counted_for_others }
+  Splits { is_mixed: find_mixed(load, destinations), counted_elsewhere, counted_for_others }
+}
+
+pub spec fn is_splits_of(load: Inventory, splits: Splits) -> Bool {
+  splits.is_mixed.size == load.entries.size
+    and splits.counted_elsewhere.size == load.rooms.size + 1
+    and splits.counted_for_others.size == load.rooms.size + 1
+    and every at, is_mixed in splits.is_mixed { is_mixed == rules.is_mixed(load, at) }
+    and every list, count in splits.counted_elsewhere {
+      count == rules.counted_elsewhere(load, list)
+    }
+    and every list, count in splits.counted_for_others {
+      count == rules.counted_for_others(load, list)
+    }
+}
+
+fn find_mixed(load: Inventory, destinations: [Size]) -> List<Bool> {
+  proved require rules.are_destinations(load, destinations)
+  claim result.size == load.entries.size
+  claim every at, is_mixed in result { is_mixed == rules.is_mixed(load, at) }
+
+  var is_mixed = List.filled(load.entries.size, false)
+  for at, entry in reverse load.entries {
+    invariant every each, found in is_mixed { found == has_stray(load, each, max(at, each + 1)) }
+
+    outer = entry.container else continue
+    if is_mixed[at] or destinations[at] != destinations[outer] { is_mixed[outer] = true }
+  }
+
+  prove every at in 0..load.entries.size {
+    has_stray(load, at, at + 1) == rules.is_mixed(load, at)
+  } by {
+    strays.strays_mix(load, at)
+  }
+
+  is_mixed
+}
+
+proof fn counted_with(load: Inventory, at: Int, weighed: Int) {
+  require rules.is_weighed_with(load, at, weighed)
+  decreases max(at, 0)
+  claim rules.is_in_gross(load, at)
+    and rules.counted_on(load, at) == rules.destination(load, weighed)
+
+  if rules.holder(load, at) != weighed { counted_with(load, rules.holder(load, at), weighed) }
 }

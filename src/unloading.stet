@@ -25,11 +25,7 @@ pub data Plan {
 // contents go on other lists.
 pub fn plan(load: Inventory) -> Plan {
   claim result.lists.size == load.rooms.size + 1
-
-  claim result.destinations.size == load.entries.size
-  claim every at, found in result.destinations {
-    found == rules.destination(load, at) and found < result.lists.size
-  }
+  claim rules.are_destinations(load, result.destinations)
 
   // Each list has just the entries that are bound for its room, in the file's order.
   claim every room, list in result.lists {
@@ -94,10 +90,7 @@ pub fn plan(load: Inventory) -> Plan {
 }
 
 fn find_destinations(load: Inventory) -> List<Size> {
-  claim result.size == load.entries.size
-  claim every at, found in result {
-    found == rules.destination(load, at) and found <= load.rooms.size
-  }
+  claim rules.are_destinations(load, result)
 
   var destinations = List<Size>()
   for entry in load.entries {
