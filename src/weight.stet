@@ -29,10 +29,27 @@ pub fn parse(text: Str) -> Grams {
 // Writes a weight such as "12.5 kg". It takes an i128, which holds any sum of figures.
 pub fn text(grams: i128) -> Text {
   require grams >= 0
+  claim result == spelled(grams)
 
   var places = Int(grams % 1000).zero_pad(3)
   while places.ends_with("0") { _ = places.pop() }
   if places.is_empty() { "{grams / 1000} kg" } else { "{grams / 1000}.{places} kg" }
+}
+
+// How a weight is written: in kilograms, exactly, and with no trailing zeros.
+pub spec fn spelled(grams: Int) -> [u8] {
+  rest = grams % 1000
+  places: [u8] = if rest == 0 {
+    []
+  } else if rest % 100 == 0 {
+    "." + zero_padded(rest / 100, 1)
+  } else if rest % 10 == 0 {
+    "." + zero_padded(rest / 10, 2)
+  } else {
+    "." + zero_padded(rest, 3)
+  }
+
+  signed_decimal(grams / 1000) + places + " kg"
 }
 
 // A sum of figures, some of which may be missing.
@@ -51,7 +68,19 @@ pub fn Total.plus(self, other: Total) -> Total {
   Total { grams: @grams + other.grams, missing: @missing + other.missing }
 }
 
+pub spec fn counted_noun(count: Int, noun: [u8]) -> [u8] {
+  decimal_with_commas(count) + " " + (if count == 1 { noun } else { noun + "s" })
+}
+
+pub spec fn spelled_total(grams: Int, missing: Int) -> [u8] {
+  if missing == 0 { return spelled(grams) }
+  "at least " + spelled(grams) + " (incomplete: " + counted_noun(missing, "weight") + " missing)"
+}
+
 pub fn Total.describe(self) -> Text {
+  claim result == spelled_total(@grams, @missing)
+  claim result.contains("incomplete") == (@missing != 0)
+
   if @missing == 0 { return text(@grams) }
 
   "at least {text(@grams)} (incomplete: {@missing.with_noun("weight", "weights")} missing)"
