@@ -1,6 +1,7 @@
 // An inventory is a flat list of things in the file's order, each of which points back to its
 // container. That lets every calculation be a loop, however deep the nesting is.
 import unicode
+import ./rules
 import ./syntax { Kind, Thing }
 import ./weight { Grams }
 
@@ -54,9 +55,12 @@ fn Inventory.find_or_add_room(edit self, name: Str) -> Size {
 // Returns the positions of all the containers that an entry is in, outermost first.
 pub fn Inventory.containers_of(self, at: Size) -> List<Size> {
   require at < @entries.size
+  claim result == rules.containers(self, at)
 
   var containers = List<Size>(), inner = at
   while @entries[inner].container is some(outer) {
+    invariant rules.containers(self, inner) + containers.reversed() == rules.containers(self, at)
+
     containers.push(outer)
     inner = outer
   }

@@ -1,9 +1,11 @@
 // Writes the unloading lists for people to read.
 import ./inventory { Entry, Inventory }
+import ./rules { Measure }
 import ./splits { Splits }
 import ./unloading { Plan, Row }
 import ./weighing { Share }
 import ./weight { Total }
+import ./wording
 
 type Report {
   load: read Inventory,
@@ -13,6 +15,14 @@ type Report {
   line_width: Int,
   counted_width: Int,
 }
+  claim rules.are_destinations(@load, @plan.destinations)
+  claim splits.is_splits_of(@load, @splits)
+  claim @full_weights.size == @load.entries.size
+  claim every at, total in @full_weights {
+    every measure: Measure {
+      rules.of_total(total, measure) == rules.full_weight(@load, at, measure)
+    }
+  }
 
 // Passes the report to `print`, a line at a time.
 pub fn write<E>(load: Inventory, print: fn(Str) fails E) {
@@ -79,6 +89,10 @@ fn Report.columns(self, line: Str, counted: Str, what: Str) -> Text {
 
 // The weights in this column add up to the list's total. Any other weight goes in a note.
 fn counted_cell(load: Inventory, share: Share) -> Text {
+  claim every at: Int {
+    if weighing.is_share_of(load, at, share) { result == wording.counted(load, at) }
+  }
+
   match share {
     :counted(grams) => weight.text(grams)
     :missing => "missing"
@@ -88,6 +102,9 @@ fn counted_cell(load: Inventory, share: Share) -> Text {
 
 // Names a row's thing, indented under those of its containers that are on the same list.
 fn Report.describe(self, row: Row) -> Text {
+  proved require weighing.is_share_of(@load, row.entry, row.share)
+  claim result == wording.what(@load, row.entry)
+
   entry = @load.entries[row.entry]
   destination = @plan.destinations[row.entry]
   containers = @load.containers_of(row.entry)
@@ -107,6 +124,9 @@ fn Report.describe(self, row: Row) -> Text {
 
 // Says what the thing weighs, where the counted column doesn't.
 fn Report.weight_note(self, row: Row) -> Text? {
+  proved require weighing.is_share_of(@load, row.entry, row.share)
+  claim result == wording.weight_note(@load, row.entry)
+
   entry = @load.entries[row.entry]
   full = @full_weights[row.entry].describe()
   is_included = row.share is :included_in(_)

@@ -66,6 +66,15 @@ pub spec fn is_in_gross(load: Inventory, at: Int) -> Bool {
   load.entries[outer].gross is not none or is_in_gross(load, outer)
 }
 
+// The containers around an entry, outermost first.
+pub spec fn containers(load: Inventory, at: Int) -> [Int] {
+  decreases max(at, 0)
+  claim every outer in result { 0 <= outer < at }
+
+  nearest = load.entries.get(at)?.container else return []
+  containers(load, nearest) + [nearest]
+}
+
 // Whether `outer` is a container around an entry, at any depth.
 pub spec fn is_inside(load: Inventory, at: Int, outer: Int) -> Bool {
   decreases max(at, 0)
@@ -94,12 +103,16 @@ pub spec fn is_mixed(load: Inventory, outer: Int) -> Bool {
   }
 }
 
-// The list whose total includes an entry's weight.
-pub spec fn counted_on(load: Inventory, at: Int) -> Int {
+// The entry whose figure includes this one's weight: the outermost container around it that has a
+// gross weight, or else itself.
+pub spec fn counted_as(load: Inventory, at: Int) -> Int {
   decreases max(at, 0)
 
-  if is_in_gross(load, at) { counted_on(load, holder(load, at)) } else { destination(load, at) }
+  if is_in_gross(load, at) { counted_as(load, holder(load, at)) } else { at }
 }
+
+// The list whose total includes an entry's weight.
+pub spec fn counted_on(load: Inventory, at: Int) -> Int { destination(load, counted_as(load, at)) }
 
 // How many of a list's things are counted on another list.
 pub spec fn counted_elsewhere(load: Inventory, list: Int) -> Int {

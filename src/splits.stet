@@ -20,9 +20,7 @@ pub fn find(load: Inventory, destinations: [Size]) -> Splits {
   var counted_elsewhere = List.filled(load.rooms.size + 1, 0)
   var counted_for_others = List.filled(load.rooms.size + 1, 0)
   for at, share in weighing.shares(load) {
-    :included_in(weighed) = share else continue
-    proof counted_with(load, at, weighed)
-    if destinations[weighed] != destinations[at] {
+    if share is :included_in(weighed) and destinations[weighed] != destinations[at] {
       counted_elsewhere[destinations[at]] += 1
       counted_for_others[destinations[weighed]] += 1
     }
@@ -64,13 +62,4 @@ fn find_mixed(load: Inventory, destinations: [Size]) -> List<Bool> {
   }
 
   is_mixed
-}
-
-proof fn counted_with(load: Inventory, at: Int, weighed: Int) {
-  require rules.is_weighed_with(load, at, weighed)
-  decreases max(at, 0)
-  claim rules.is_in_gross(load, at)
-    and rules.counted_on(load, at) == rules.destination(load, weighed)
-
-  if rules.holder(load, at) != weighed { counted_with(load, rules.holder(load, at), weighed) }
 }

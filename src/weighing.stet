@@ -55,8 +55,9 @@ pub spec fn is_share_of(load: Inventory, at: Int, share: Share) -> Bool {
   match share {
     :counted(grams) => not rules.is_in_gross(load, at) and (entry.gross else entry.own) == grams
     :missing => not rules.is_in_gross(load, at) and entry.gross is none and entry.own is none
-    :included_in(weighed) =>
-      rules.is_in_gross(load, at) and rules.is_weighed_with(load, at, weighed)
+    :included_in(weighed) => rules.is_in_gross(load, at)
+      and weighed == rules.counted_as(load, at)
+      and rules.is_weighed_with(load, at, weighed)
   }
 }
 
