@@ -5,17 +5,21 @@ import ./splits { Splits }
 import ./unloading { Plan, Row }
 import ./weighing { Share }
 import ./weight { Total }
-import ./wording
+import ./wording { Widths }
 
 type Report {
   load: read Inventory,
   plan: Plan,
   splits: Splits,
   full_weights: List<Total>,
-  line_width: Int,
-  counted_width: Int,
+  widths: Widths,
 }
   claim rules.are_destinations(@load, @plan.destinations)
+  claim @plan.lists.size == @load.rooms.size + 1
+  claim every room, list in @plan.lists { unloading.is_list_for(@load, room, list) }
+  claim every measure: Measure {
+    rules.of_total(@plan.total, measure) == rules.contents_weight(@load, rules.truck, 0, measure)
+  }
   claim splits.is_splits_of(@load, @splits)
   claim @full_weights.size == @load.entries.size
   claim every at, total in @full_weights {
@@ -26,24 +30,67 @@ type Report {
 
 // Passes the report to `print`, a line at a time.
 pub fn write<E>(load: Inventory, print: fn(Str) fails E) {
-  report = Report.new(load)
-  for at, list in report.plan.lists {
-    if list.rows.is_empty() { continue }
+  claim before Report.write(report, _) { identical(report.load, load) }
+  claim if succeeds { Report.write.calls.size == 1 and Report.write returned _ }
 
-    print(if load.rooms.get(at) is some(room) { "Room: {room}" } else { "No room" })
-    print(report.columns("line", "counted", "what"))
-    for row in list.rows {
-      line_number = load.entries[row.entry].line_number
-      print(report.columns("{line_number}", counted_cell(load, row.share), report.describe(row)))
-    }
+  Report.new(load).write(print)
+}
 
-    print("  Total: {list.total.describe()}")
-    for caveat in report.caveats(at) { print("  {caveat}") }
-    print("")
+fn Report.write<E>(self, print: fn(Str) fails E) {
+  // Each line is the next one that's due, and none is left out.
+  claim before say(line, _) {
+    wording.report(@load, @widths).get(say.calls.size) == line.bytes
   }
 
-  print("Whole load: {census(load)}")
-  print("Total: {report.plan.total.describe()}")
+  claim if succeeds { say.calls.size == wording.report(@load, @widths).size }
+
+  for at in 0..@plan.lists.size {
+    invariant say.calls.size == wording.lists(@load, @widths, at).size
+
+    proof wording.lists_grow(@load, @widths, at + 1, @plan.lists.size)
+
+    @write_list(at, print)
+  }
+
+  say("Whole load: {census(@load)}", print)
+  say("Total: {@plan.total.describe()}", print)
+}
+
+// A claim can't name a callback's calls, so every line has to go through this.
+fn say<E>(line: Str, print: fn(Str) fails E) { print(line) }
+
+fn Report.write_list<E>(self, at: Size, print: fn(Str) fails E) {
+  require at < @plan.lists.size
+  claim before say(line, _) {
+    wording.list_lines(@load, @widths, at).get(say.calls.size) == line.bytes
+  }
+
+  claim if succeeds {
+    say.calls.size == wording.list_lines(@load, @widths, at).size
+  }
+
+  list = @plan.lists[at]
+  if list.rows.is_empty() { return }
+
+  say(if @load.rooms.get(at) is some(room) { "Room: {room}" } else { "No room" }, print)
+  say(@columns("line", "counted", "what"), print)
+  for index, row in list.rows {
+    invariant say.calls.size == 2 + index
+
+    say(@row_line(row), print)
+  }
+
+  say("  Total: {list.total.describe()}", print)
+  for caveat in @caveats(at) { say(caveat, print) }
+  say("", print)
+}
+
+fn Report.row_line(self, row: Row) -> Text {
+  proved require weighing.is_share_of(@load, row.entry, row.share)
+  claim result == wording.row(@load, @widths, row.entry)
+
+  line_number = @load.entries[row.entry].line_number
+  @columns("{line_number}", counted_cell(@load, row.share), @describe(row))
 }
 
 fn Report.new(load: Inventory) -> Report {
@@ -62,29 +109,30 @@ fn Report.new(load: Inventory) -> Report {
     splits: splits.find(load, plan.destinations),
     plan,
     full_weights,
-    line_width,
-    counted_width,
+    widths: Widths { line: line_width, counted: counted_width },
   }
 }
 
 // Says where a list's total isn't the weight of just the things on it.
 fn Report.caveats(self, list: Size) -> List<Text> {
+  claim result.map(line => line.bytes) == wording.caveats(@load, list)
+
   var caveats = List<Text>()
   if @splits.counted_for_others[list] > 0 {
     things = @splits.counted_for_others[list].with_noun("thing", "things")
-    caveats.push("This includes {things} on other lists, weighed with a container on this one.")
+    caveats.push("  This includes {things} on other lists, weighed with a container on this one.")
   }
 
   if @splits.counted_elsewhere[list] > 0 {
     things = @splits.counted_elsewhere[list].with_noun("thing", "things")
-    caveats.push("This leaves out {things} above, weighed with a container on another list.")
+    caveats.push("  This leaves out {things} above, weighed with a container on another list.")
   }
 
   caveats
 }
 
 fn Report.columns(self, line: Str, counted: Str, what: Str) -> Text {
-  "  {line.pad_start(@line_width)}  {counted.pad_start(@counted_width)}  {what}"
+  "  {line.pad_start(@widths.line)}  {counted.pad_start(@widths.counted)}  {what}"
 }
 
 // The weights in this column add up to the list's total. Any other weight goes in a note.
@@ -142,6 +190,8 @@ fn Report.weight_note(self, row: Row) -> Text? {
 fn label(entry: Entry) -> Text { "{entry.kind.name} {entry.name}" }
 
 fn census(load: Inventory) -> Text {
+  claim result == wording.census(load)
+
   items = load.entries.count(entry => entry.kind == :item).with_noun("item", "items")
   cartons = load.entries.count(entry => entry.kind == :carton).with_noun("carton", "cartons")
   crates = load.entries.count(entry => entry.kind == :crate).with_noun("crate", "crates")

@@ -18,6 +18,11 @@ pub spec fn are_destinations(load: Inventory, found: [Size]) -> Bool {
     and every at, list in found { list == destination(load, at) and list <= load.rooms.size }
 }
 
+// The entries on a list, in the file's order.
+pub spec fn members(load: Inventory, list: Int) -> [Int] {
+  range_list(0, load.entries.size).filter(at => destination(load, at) == list)
+}
+
 // Known grams and missing figures add up by the same rules, so each rule is stated once for both.
 pub type Measure = known_grams | missing_figures
 
@@ -94,6 +99,12 @@ pub spec fn is_weighed_with(load: Inventory, at: Int, outer: Int) -> Bool {
 pub spec fn share(load: Inventory, at: Int, measure: Measure) -> Int {
   entry = load.entries.get(at) else return 0
   if is_in_gross(load, at) { 0 } else { of_figure(entry.gross else entry.own, measure) }
+}
+
+// What the first `count` entries add to a list's total.
+pub spec fn list_total(load: Inventory, list: Int, count: Int, measure: Measure) -> Int {
+  range_list(0, count)
+    .sum(at => if destination(load, at) == list { share(load, at, measure) } else { 0 })
 }
 
 // Whether anything in a container, at any depth, is on another list than the container.

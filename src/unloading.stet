@@ -21,37 +21,28 @@ pub data Plan {
   total: Total,
 }
 
+// A list has just the entries that are bound for its room, in the file's order, and its total is
+// their shares.
+pub spec fn is_list_for(load: Inventory, room: Int, list: UnloadingList) -> Bool {
+  list.rows.map(row => row.entry) == rules.members(load, room)
+    and every row in list.rows { weighing.is_share_of(load, row.entry, row.share) }
+    and every measure: Measure {
+      rules.of_total(list.total, measure)
+        == rules.list_total(load, room, load.entries.size, measure)
+    }
+}
+
 // A gross weight is never divided. It all counts on its container's list, even if some of the
 // contents go on other lists.
 pub fn plan(load: Inventory) -> Plan {
   claim result.lists.size == load.rooms.size + 1
   claim rules.are_destinations(load, result.destinations)
 
-  // Each list has just the entries that are bound for its room, in the file's order.
-  claim every room, list in result.lists {
-    list.rows.map(row => row.entry)
-      == range_list(0, load.entries.size).filter(at => rules.destination(load, at) == room)
-  }
+  claim every room, list in result.lists { is_list_for(load, room, list) }
 
   // Nothing is left on the truck, or looked for twice.
   claim every at in 0..load.entries.size {
     result.lists.sum(list => list.rows.count(row => row.entry == at)) == 1
-  }
-
-  claim every list in result.lists {
-    every row in list.rows { weighing.is_share_of(load, row.entry, row.share) }
-  }
-
-  // A list's total is the shares of the entries that are bound for its room.
-  claim every room, list in result.lists {
-    every measure: Measure {
-      rules.of_total(list.total, measure)
-        == range_list(0, load.entries.size).sum(at => if rules.destination(load, at) == room {
-          rules.share(load, at, measure)
-        } else {
-          0
-        })
-    }
   }
 
   // No weight is counted twice or lost, however the containers are split among rooms.
@@ -71,6 +62,18 @@ pub fn plan(load: Inventory) -> Plan {
     invariant every measure: Measure {
       rules.of_total(total, measure)
         == range_list(0, at).sum(done => rules.share(load, done, measure))
+    }
+
+    invariant every room, list in lists {
+      list.rows.map(row => row.entry)
+          == range_list(0, at).filter(done => rules.destination(load, done) == room)
+        and every row in list.rows { weighing.is_share_of(load, row.entry, row.share) }
+    }
+
+    invariant every room, list in lists {
+      every measure: Measure {
+        rules.of_total(list.total, measure) == rules.list_total(load, room, at, measure)
+      }
     }
 
     invariant every entry in 0..shares.size {

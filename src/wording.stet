@@ -57,3 +57,91 @@ pub spec fn what(load: Inventory, at: Int) -> [u8] {
   name = "  ".repeat(depth) + label(load, at)
   if notes.size == 0 { name } else { name + "  [" + notes.join("; ") + "]" }
 }
+
+// How wide the first two columns are. This only moves spaces, so the claims leave it open.
+pub data Widths { line: Int, counted: Int }
+
+pub spec fn columns(widths: Widths, line: [u8], counted_cell: [u8], what_cell: [u8]) -> [u8] {
+  "  "
+    + line.pad_start(widths.line, ' ')
+    + "  "
+    + counted_cell.pad_start(widths.counted, ' ')
+    + "  "
+    + what_cell
+}
+
+pub spec fn row(load: Inventory, widths: Widths, at: Int) -> [u8] {
+  opaque
+
+  columns(widths, line_of(load, at), counted(load, at), what(load, at))
+}
+
+pub spec fn list_total(load: Inventory, list: Int) -> [u8] {
+  "  Total: " + spelled_total(
+    rules.list_total(load, list, load.entries.size, :known_grams),
+    rules.list_total(load, list, load.entries.size, :missing_figures),
+  )
+}
+
+// The notes under a list's total.
+pub spec fn caveats(load: Inventory, list: Int) -> [[u8]] {
+  var notes: [[u8]] = []
+  if rules.counted_for_others(load, list) > 0 {
+    things = counted_noun(rules.counted_for_others(load, list), "thing")
+    notes = notes
+      + ["  This includes " + things + " on other lists, weighed with a container on this one."]
+  }
+
+  if rules.counted_elsewhere(load, list) > 0 {
+    things = counted_noun(rules.counted_elsewhere(load, list), "thing")
+    notes =
+      notes + ["  This leaves out " + things + " above, weighed with a container on another list."]
+  }
+
+  notes
+}
+
+// A list that has nothing on it has no lines.
+pub spec fn list_lines(load: Inventory, widths: Widths, list: Int) -> [[u8]] {
+  members = rules.members(load, list)
+  if members.size == 0 { return [] }
+
+  heading: [u8] = if load.rooms.get(list) is some(room) { "Room: " + room } else { "No room" }
+  [heading, columns(widths, "line", "counted", "what")]
+    + members.map(at => row(load, widths, at))
+    + [list_total(load, list)]
+    + caveats(load, list)
+    + [""]
+}
+
+// The lines of the first `count` lists.
+pub spec fn lists(load: Inventory, widths: Widths, count: Int) -> [[u8]] {
+  if count <= 0 {
+    []
+  } else {
+    lists(load, widths, count - 1) + list_lines(load, widths, count - 1)
+  }
+}
+
+pub proof fn lists_grow(load: Inventory, widths: Widths, fewer: Int, count: Int) {
+  require 0 <= fewer <= count
+  claim lists(load, widths, fewer).is_prefix_of(lists(load, widths, count))
+}
+
+pub spec fn census(load: Inventory) -> [u8] {
+  counted_noun(load.entries.count(entry => entry.kind == :item), "item")
+    + ", "
+    + counted_noun(load.entries.count(entry => entry.kind == :carton), "carton")
+    + ", "
+    + counted_noun(load.entries.count(entry => entry.kind == :crate), "crate")
+}
+
+// Each room's list in turn, then the one for no room, and then the whole load.
+pub spec fn report(load: Inventory, widths: Widths) -> [[u8]] {
+  total = spelled_total(
+    rules.contents_weight(load, rules.truck, 0, :known_grams),
+    rules.contents_weight(load, rules.truck, 0, :missing_figures),
+  )
+
+  lists(load, widths, load.rooms.size + 1) + ["Whole load: " + census(load), "Total: " + total]
+}
