@@ -136,12 +136,14 @@ pub spec fn census(load: Inventory) -> [u8] {
     + counted_noun(load.entries.count(entry => entry.kind == :crate), "crate")
 }
 
-// Each room's list in turn, then the one for no room, and then the whole load.
-pub spec fn report(load: Inventory, widths: Widths) -> [[u8]] {
-  total = spelled_total(
+pub spec fn load_total(load: Inventory) -> [u8] {
+  "Total: " + spelled_total(
     rules.contents_weight(load, rules.truck, 0, :known_grams),
     rules.contents_weight(load, rules.truck, 0, :missing_figures),
   )
+}
 
-  lists(load, widths, load.rooms.size + 1) + ["Whole load: " + census(load), "Total: " + total]
+// Each room's list in turn, then the one for no room, and then the whole load.
+pub spec fn report(load: Inventory, widths: Widths) -> [[u8]] {
+  lists(load, widths, load.rooms.size + 1) + ["Whole load: " + census(load), load_total(load)]
 }
