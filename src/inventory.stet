@@ -30,13 +30,43 @@ pub type Inventory {
   claim every entry in @entries {
     if entry.room is some(room) { room < @rooms.size }
   }
-  claim every _, room in @room_by_key { room < @rooms.size }
+  // Each room can be found by its name, so no room has two lists.
+  claim every at, room in @rooms { @room_by_key.get(unicode.name_key(room)) == at }
+  claim every key, at in @room_by_key { at < @rooms.size and key == unicode.name_key(@rooms[at]) }
+
+// Whether two names differ only in case, or in how an accent was typed.
+pub spec fn is_same_room(a: Str, b: Str) -> Bool { unicode.name_key(a) == unicode.name_key(b) }
+
+// Whether an entry has just what was written of a thing.
+pub spec fn is_entry_for(entry: Entry, thing: Thing, rooms: [Text]) -> Bool {
+  entry.kind == thing.kind
+    and entry.name == thing.name
+    and entry.own == thing.own
+    and entry.gross == thing.gross
+    and match (entry.room, thing.room) {
+      (none, none) => true
+      (some(at), some(written)) => at < rooms.size and is_same_room(written, rooms[at])
+      else => false
+    }
+}
 
 pub fn Inventory.new() -> Inventory { Inventory {} }
 
 // Adds a thing, and returns its position in `entries`.
 pub fn Inventory.add(edit self, line_number: Int, take thing: Thing, container: Size?) -> Size {
   require if container is some(at) { at < @entries.size }
+  claim result == (old @entries).size and @entries == old @entries + [@entries[result]]
+  claim @entries[result].line_number == line_number and @entries[result].container == container
+  claim is_entry_for(@entries[result], old thing, @rooms)
+
+  // Rooms are in order of first mention, and spelled as they were there.
+  claim @rooms
+    == if (old thing).room is some(written)
+        and not (old @rooms).any(room => is_same_room(written, room)) {
+          old @rooms + [written]
+        } else {
+          old @rooms
+        }
 
   Thing { kind, name, room: room_name, own, gross } = take thing
   var room: Size? = none
