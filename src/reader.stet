@@ -1,6 +1,6 @@
 // Builds an inventory from its lines, by their indentation, and collects the violations.
 import ./inventory { Inventory }
-import ./syntax { Kind }
+import ./syntax { Kind, Line }
 
 pub type Problem =
   | bad_syntax(syntax.Problem)
@@ -34,10 +34,11 @@ table can_hold(outer: Kind, inner: Kind) -> Bool {
 // A line that later lines may be inside. A bad line opens a level too, with no entry, so that its
 // contents aren't blamed for its mistake.
 type Level {
-  // If the line isn't indented with plain spaces, there's no telling how deep it is. This is then
-  // none, and any indented line may be inside it or line up with something above it.
-  indent: Size?,
-  entry: Size?,
+  indent: Size,
+  // If the line isn't indented with plain spaces, there's no telling how deep it is. It then counts
+  // as not indented, and any indented line may be inside it or line up with something above it.
+  is_measured: Bool = true,
+  entry: Size? = none,
 }
 
 pub type Reader {
@@ -53,7 +54,7 @@ pub fn Reader.new() -> Reader { Reader {} }
 // Reads the next line, which has no line ending.
 pub fn Reader.read(edit self, line: [u8]) {
   @line_number += 1
-  @add(line) catch problem {
+  add(edit @inventory, edit @levels, @line_number, syntax.scan(line)) catch problem {
     @violations.push(Violation { line_number: @line_number, problem })
   }
 }
@@ -64,43 +65,48 @@ pub fn Reader.finish(take self) -> Inventory {
   @inventory
 }
 
-fn Reader.add(edit self, line: [u8]) {
-  if syntax.is_skipped(line) {
-    _ = syntax.clean_text(line) catch problem { fail Problem.bad_syntax(problem) }
-    return
-  }
+fn add(edit load: Inventory, edit levels: List<Level>, line_number: Int, take line: Line) {
+  match take line {
+    :skipped => {}
+    :bad_comment(problem) => fail Problem.bad_syntax(problem)
+    :not_spaces => {
+      levels = [Level { indent: 0, is_measured: false }]
+      fail Problem.not_spaces
+    }
+    :miswritten(indent, problem) => {
+      open_level(edit levels, indent)
+      fail Problem.bad_syntax(problem)
+    }
+    :written(indent, thing) => {
+      open_level(edit levels, indent)
+      container = if levels.size > 1 { levels[levels.size - 2].entry } else { none }
+      if container is some(at) {
+        outer = load.entries[at]
+        if not can_hold(outer.kind, thing.kind) {
+          fail Problem.cannot_hold(outer.kind, thing.kind, outer.line_number)
+        }
+      }
 
-  indent = line.skip(0, " ")
-  if line[indent..].decode_char(0) is some((char, _)) and char.is_space() {
-    @levels = [Level { indent: none, entry: none }]
-    fail Problem.not_spaces
-  }
-
-  @open_level(indent)
-  thing = syntax.parse(line) catch problem { fail Problem.bad_syntax(problem) }
-  container = if @levels.size > 1 { @levels[@levels.size - 2].entry } else { none }
-  if container is some(at) {
-    outer = @inventory.entries[at]
-    if not can_hold(outer.kind, thing.kind) {
-      fail Problem.cannot_hold(outer.kind, thing.kind, outer.line_number)
+      levels[levels.size - 1].entry = load.add(line_number, thing, container)
     }
   }
-
-  @levels[@levels.size - 1].entry = @inventory.add(@line_number, thing, container)
 }
 
 // Closes the levels that a line with this indentation isn't inside, and opens one for it, even if
 // it then fails.
-fn Reader.open_level(edit self, indent: Size) {
-  var closed_indent = indent
-  while @levels.last() is some(level) and (level.indent else 0) >= indent {
-    closed_indent = level.indent else 0
-    _ = @levels.pop()
-  }
+fn open_level(edit levels: List<Level>, indent: Size) {
+  is_deeper = levels.last() is some(before) and before.indent < indent
+  close_levels(edit levels, indent + 1)
+  lines_up = levels.last() is some(level) and (level.indent == indent or not level.is_measured)
+  close_levels(edit levels, indent)
 
-  may_line_up = @levels.last() is some(outer) and outer.indent is none
-  @levels.push(Level { indent, entry: none })
+  levels.push(Level { indent })
   if indent == 0 { return }
-  if @levels.size == 1 { fail Problem.no_container }
-  if closed_indent != indent and not may_line_up { fail Problem.misaligned }
+  if levels.size == 1 { fail Problem.no_container }
+  if not is_deeper and not lines_up { fail Problem.misaligned }
+}
+
+// Closes the levels that are indented this far or further.
+fn close_levels(edit levels: List<Level>, indent: Int) {
+  while levels.last() is some(level) and level.indent >= indent { _ = levels.pop() }
 }

@@ -59,8 +59,30 @@ table takes(kind: Kind, field: Field) -> Bool {
   _                 | _                => false
 }
 
+// All that can be said of a line without looking at the others.
+pub type Line =
+  | skipped               // A blank line or a comment.
+  | bad_comment(Problem)  // Or a bad blank line.
+  | not_spaces            // It's indented with something else.
+  | written(indent: Size, Thing)
+  | miswritten(indent: Size, Problem)
+
+// Reads a line that has no line ending.
+pub fn scan(line: [u8]) -> Line {
+  if is_skipped(line) {
+    _ = clean_text(line) catch problem { return :bad_comment(problem) }
+    return :skipped
+  }
+
+  indent = line.skip(0, " ")
+  if line[indent..].decode_char(0) is some((char, _)) and char.is_space() { return :not_spaces }
+
+  thing = parse(line) catch problem { return :miswritten(indent, problem) }
+  :written(indent, thing)
+}
+
 // Returns whether a line is blank or a comment, even if it isn't clean text.
-pub fn is_skipped(line: [u8]) -> Bool {
+fn is_skipped(line: [u8]) -> Bool {
   if line.utf8() is some(text) { is_skipped_text(text) } else { is_skipped_text(line.utf8_lossy()) }
 }
 
@@ -70,7 +92,7 @@ fn is_skipped_text(raw: Str) -> Bool {
 }
 
 // Returns a line's text. Every line has to pass this, even one that's skipped.
-pub fn clean_text(line: [u8]) -> Str {
+fn clean_text(line: [u8]) -> Str {
   text = line.utf8() else fail Problem.not_utf8
   if not is_safe_to_show(text) { fail Problem.control_character }
   text
@@ -81,7 +103,7 @@ fn is_safe_to_show(text: Str) -> Bool {
 }
 
 // Reads a line that isn't skipped.
-pub fn parse(line: [u8]) -> Thing {
+fn parse(line: [u8]) -> Thing {
   text = unicode.words(clean_text(line)).join(" ")
   (head, fields) = text.cut('|')
   var thing = parse_head(head.trim())
