@@ -5,25 +5,39 @@ pub type Grams = Int where it >= 0
 
 pub type Problem = malformed | too_large
 
-type Kilograms = Decimal(3)
-
 fn is_digits(text: Str) -> Bool {
   not text.is_empty() and text.bytes.all(byte => byte.is_digit())
 }
 
+// The weight that a text stands for, by FORMAT.md, or none if it isn't one.
+pub spec fn grams_in(text: [u8]) -> Int? {
+  if not text.ends_with("kg") { return none }
+  (whole, fraction) = text[..text.size - 2].trim_end().cut('.')
+  places = fraction else "0"
+  if not are_digits(whole) or not are_digits(places) or places.size > 3 { return none }
+
+  unit = if places.size == 1 { 100 } else if places.size == 2 { 10 } else { 1 }
+  grams = value_of_digits(whole, 10) * 1000 + value_of_digits(places, 10) * unit
+  if grams <= Int.max_value() { grams } else { none }
+}
+
+spec fn are_digits(text: [u8]) -> Bool {
+  text.size > 0 and every byte in text { '0' <= byte <= '9' }
+}
+
 // Reads a weight such as "12.5 kg".
 pub fn parse(text: Str) -> Grams {
+  claim if succeeds { grams_in(text) == result }
+  claim fails == (grams_in(text) is none)
+
   number = (text.strip_suffix("kg") else fail Problem.malformed).trim_end()
-
-  // Decimal's reader also takes signs and exponents, which the format doesn't.
   (whole, fraction) = number.cut('.')
-  if not is_digits(whole) { fail Problem.malformed }
-  if fraction is some(places) and (not is_digits(places) or places.size > 3) {
-    fail Problem.malformed
-  }
+  places = fraction else "0"
+  if not is_digits(whole) or not is_digits(places) or places.size > 3 { fail Problem.malformed }
 
-  kilograms = Kilograms.read(number) else fail Problem.too_large
-  kilograms.units
+  kilograms = whole.parse_digits(10) else fail Problem.too_large
+  rest = (places.parse_digits(10) else fail Problem.too_large) * 10.pow(3 - places.size)
+  kilograms.checked_mul(1000)?.checked_add(rest) else fail Problem.too_large
 }
 
 // Writes a weight such as "12.5 kg". It takes an i128, which holds any sum of figures.
@@ -50,6 +64,17 @@ pub spec fn spelled(grams: Int) -> [u8] {
   }
 
   signed_decimal(grams / 1000) + places + " kg"
+}
+
+// A printed weight stands for just the grams that it was made from.
+pub proof fn reads_back(grams: Grams) {
+  claim grams_in(spelled(grams)) == grams
+
+  rest = grams % 1000
+  number_reads_back(grams / 1000, 0)
+  number_reads_back(rest / 100, 1)
+  number_reads_back(rest / 10, 2)
+  number_reads_back(rest, 3)
 }
 
 // A sum of figures, some of which may be missing.
