@@ -131,6 +131,7 @@ fn parse_head(head: Str) -> Thing {
   (word, rest) = head.cut(' ')
   kind = Kind.from_name(word) else fail Problem.unknown_kind(word)
   name = rest else fail Problem.no_name(kind)
+  if name.is_blank() { fail Problem.no_name(kind) }
 
   // Otherwise a field whose | was forgotten would pass as part of the name.
   if name.has('=') { fail Problem.no_separator }

@@ -27,6 +27,12 @@ test "a bad kind or name is explained" {
   expect complaint("crate  | room = Hall") == "the crate has no name"
 }
 
+test "zero-width characters alone are no name, for a thing or for a room" {
+  expect complaint("item \u{200b}") == "the item has no name"
+  expect complaint("item Lamp | room = \u{200b}")
+    == "'room' has no value; leave it out if it isn't known"
+}
+
 test "a forgotten | doesn't turn a field into a name" {
   expect complaint(each("item Lamp room = Hall", "item Lamp | room = Hall weight = 2 kg"))
     == "each field needs a | before it, and a name can't hold ="
