@@ -1,5 +1,6 @@
 // What one line of an inventory says. FORMAT.md defines the syntax.
 import unicode
+import ./grammar
 import ./weight { Grams }
 
 pub table Kind | with_article: Str {
@@ -69,6 +70,23 @@ pub type Line =
 
 // Reads a line that has no line ending.
 pub fn scan(line: [u8]) -> Line {
+  claim if result is :written(indent, _) | :miswritten(indent, _) {
+    indent <= line.size and line.get(indent) != ' ' and every byte in line[..indent] { byte == ' ' }
+  }
+
+  claim if result is :written(_, thing) {
+    grammar.is_well_written(tidy(clean_text(line))) and grammar.says(tidy(clean_text(line)), thing)
+  }
+
+  claim if result is :miswritten(_, _) and clean_text(line) returns text {
+    not grammar.is_well_written(tidy(text))
+  }
+
+  // A line that begins with a letter is never passed over.
+  claim if line.get(line.skip(0, " ")) is some('a'..='z') {
+    result is :written(_, _) | :miswritten(_, _)
+  }
+
   if is_skipped(line) {
     _ = clean_text(line) catch problem { return :bad_comment(problem) }
     return :skipped
@@ -83,6 +101,9 @@ pub fn scan(line: [u8]) -> Line {
 
 // Returns whether a line is blank or a comment, even if it isn't clean text.
 fn is_skipped(line: [u8]) -> Bool {
+  // Most lines can be told without decoding them.
+  if line.get(line.skip(0, " ")) is some('a'..='z') { return false }
+
   if line.utf8() is some(text) { is_skipped_text(text) } else { is_skipped_text(line.utf8_lossy()) }
 }
 
@@ -103,13 +124,30 @@ fn is_safe_to_show(text: Str) -> Bool {
 }
 
 // Reads a line that isn't skipped.
-fn parse(line: [u8]) -> Thing {
-  text = unicode.words(clean_text(line)).join(" ")
+fn parse(line: [u8]) -> Thing { parse_tidy(tidy(clean_text(line))) }
+
+// Makes each run of whitespace one space, and drops those at the ends.
+fn tidy(text: Str) -> Text { unicode.words(text).join(" ") }
+
+fn parse_tidy(text: Str) -> Thing {
+  claim succeeds == grammar.is_well_written(text)
+  claim if succeeds { grammar.says(text, result) }
+
   (head, fields) = text.cut('|')
   var thing = parse_head(head.trim())
   if fields is some(rest) {
     var seen = List<Field>()
+    spec bare = thing
+    spec all = rest.bytes.parts('|')
     for written in rest.split('|') {
+      invariant seen.size <= all.size and _rest.remaining() == all[seen.size..]
+      invariant thing.kind == bare.kind and thing.name == bare.name
+      invariant grammar.are_fields(thing.kind.name, all[..seen.size])
+      invariant grammar.has_fields(thing, all[..seen.size])
+      invariant every each: Field {
+        seen.has(each) == (grammar.value_of(all[..seen.size], each.name) is not none)
+      }
+
       (field, value) = parse_field(written.trim())
       if not takes(thing.kind, field) { fail Problem.misplaced_field(thing.kind, field) }
       if seen.has(field) { fail Problem.repeated_field(field) }
@@ -128,6 +166,15 @@ fn parse(line: [u8]) -> Thing {
 
 // Reads the kind and the name.
 fn parse_head(head: Str) -> Thing {
+  claim succeeds == grammar.is_head(head)
+  claim if succeeds {
+    head == result.kind.name + " " + result.name
+      and head.cut(' ').0 == result.kind.name
+      and result.room is none
+      and result.own is none
+      and result.gross is none
+  }
+
   (word, rest) = head.cut(' ')
   kind = Kind.from_name(word) else fail Problem.unknown_kind(word)
   name = rest else fail Problem.no_name(kind)

@@ -12,7 +12,7 @@ fn is_digits(text: Str) -> Bool {
 // The weight that a text stands for, by FORMAT.md, or none if it isn't one.
 pub spec fn grams_in(text: [u8]) -> Int? {
   if not text.ends_with("kg") { return none }
-  (whole, fraction) = text[..text.size - 2].trim_end().cut('.')
+  (whole, fraction) = text[..spaces_back(text[..text.size - 2], 0, text.size - 2)].cut('.')
   places = fraction else "0"
   if not are_digits(whole) or not are_digits(places) or places.size > 3 { return none }
 
