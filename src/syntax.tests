@@ -64,3 +64,13 @@ test "text that a terminal can't safely show is refused" {
   expect complaint(each("item \u{1b}[2J", "item a\u{202e}b", "# list\ritem Lamp"))
     == "the line holds a control character or a direction mark"
 }
+
+test "a control character or a direction mark is refused, and its neighbors aren't" {
+  for code in 0..0x2100 {
+    char = Char.of(u32(code)) else panic("these are all characters")
+    is_refused = code is 0..=8 | 0x0a..=0x1f | 0x7f..=0x9f | 0x61c
+      or code is 0x200e | 0x200f | 0x2028..=0x202e | 0x2066..=0x2069
+    expect (code, scan("# a{char}b") is :bad_comment(:control_character)) == (code, is_refused)
+    expect (code, scan("item a{char}b") is :miswritten(0, :control_character)) == (code, is_refused)
+  }
+}

@@ -1,5 +1,5 @@
 #!/bin/sh
-# Runs the built program, $PROGRAM, on large and deep inventories, and with nowhere to write.
+# Runs the built program, $PROGRAM, on large, damaged and deep inventories, and with nowhere to write.
 set -eu
 
 expect_line() {
@@ -26,6 +26,15 @@ expect_line out 'Total: 1643750 kg'
 expect_line out '  Total: 6250 kg'
 expect_equal "$(grep -c '^ *[0-9]' out)" 1000000 rows
 expect_equal "$(awk '/^  Total:/ { sum += $2 } END { printf "%.2f", sum }' out)" 1643750.00 totals
+
+# The same inventory, with a bad weight on every seventh line. Just those lines are reported.
+awk 'NR % 7 == 0 { sub(/ kg/, " lb") } { print }' large > damaged
+code=0
+"$PROGRAM" damaged > out 2> err || code=$?
+expect_equal "$code" 1 'exit code for a damaged inventory'
+expect_equal "$(cat out)" '' 'output for a damaged inventory'
+expect_equal "$(awk '$3 != (NR * 7) ":" { wrong++ } END { print NR, wrong + 0 }' err)" '142857 0' \
+  'lines reported, and wrong numbers'
 
 # Five thousand cartons, each inside the last, through a pipe.
 awk 'BEGIN {
