@@ -20,6 +20,18 @@ pub fn find(load: Inventory, destinations: [Size]) -> Splits {
   var counted_elsewhere = List.filled(load.rooms.size + 1, 0)
   var counted_for_others = List.filled(load.rooms.size + 1, 0)
   for at, share in weighing.shares(load) {
+    invariant every list, count in counted_elsewhere {
+      count == range_list(0, at).count(
+        done => rules.destination(load, done) == list and rules.counted_on(load, done) != list
+      )
+    }
+
+    invariant every list, count in counted_for_others {
+      count == range_list(0, at).count(
+        done => rules.destination(load, done) != list and rules.counted_on(load, done) == list
+      )
+    }
+
     if share is :included_in(weighed) and destinations[weighed] != destinations[at] {
       counted_elsewhere[destinations[at]] += 1
       counted_for_others[destinations[weighed]] += 1
