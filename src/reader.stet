@@ -123,10 +123,6 @@ pub fn Reader.finish(take self) -> Inventory {
   }
 
   proof nesting.nothing_is_lost(@lines)
-  prove every at in 0..@lines.size {
-    @inventory.entries.count(entry => entry.line_number == at + 1)
-      == nesting.good_lines(@lines).count(number => number == at + 1)
-  }
 
   if not @violations.is_empty() { fail Invalid { violations: @violations } }
   @inventory

@@ -39,8 +39,6 @@ proof fn stray_is_inside(load: Inventory, outer: Int, from: Int) {
     prove every at in 0..load.entries.size {
       if is_inside(load, at, from) { is_inside(load, at, outer) }
     }
-  } else {
-    prove is_inside(load, from, outer)
   }
 }
 

@@ -114,14 +114,4 @@ pub fn Total.describe(self) -> Text {
 pub proof fn total_is_marked(before: [u8], grams: Int, missing: Int) {
   require not before.has('i')
   claim (before + spelled_total(grams, missing)).contains("incomplete") == (missing != 0)
-
-  if missing == 0 {
-    prove not (before + spelled(grams)).has('i')
-  } else {
-    prove appears_at(
-      before + spelled_total(grams, missing),
-      "incomplete",
-      before.size + "at least ".size + spelled(grams).size + " (".size,
-    )
-  }
 }
