@@ -176,10 +176,12 @@ fn Report.weight_note(self, row: Row) -> Text? {
   claim result == wording.weight_note(@load, row.entry)
 
   entry = @load.entries[row.entry]
-  full = @full_weights[row.entry].describe()
   is_included = row.share is :included_in(_)
+  if entry.kind == :item and (not is_included or entry.own is none) { return none }
+
+  full = @full_weights[row.entry].describe()
   if entry.kind == :item {
-    if is_included and entry.own is not none { "weighs {full}" } else { none }
+    "weighs {full}"
   } else if entry.gross is not none {
     if is_included { "gross weight {full}" } else { "gross weight" }
   } else {
