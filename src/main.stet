@@ -19,6 +19,16 @@ fn read_inventory(path: Path?) -> Inventory {
 }
 
 fn main() -> u8 {
+  // An inventory that breaks the format gives no lists, and any other gives its own.
+  claim before report.write(listed, _) {
+    last Reader.finish returned accepted and identical(accepted, listed)
+  }
+
+  claim if Reader.finish failed _ { result == 1 }
+  claim if result == 0 {
+    after Reader.finish(_) returned _ { report.write returned _ }
+  }
+
   options = cli.read<Options>("unload") catch e { return cli.report(e) }
   load = read_inventory(options.file?.path()) catch e {
     match e {

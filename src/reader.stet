@@ -14,6 +14,8 @@ pub data Violation { line_number: Int, problem: Problem }
 pub data Invalid { violations: List<Violation> }
 
 pub fn Violation.message(self) -> Text {
+  claim result.starts_with("line {@line_number}: ")
+
   reason: Text = match @problem {
     :bad_syntax(problem) => problem.message()
     :not_spaces => "indent with plain spaces only"
