@@ -6,6 +6,8 @@
   to any depth, and refuse a crate in a carton.
 - **What if a gross weight is less than the weights recorded inside it?** The brief says that a gross
   weight includes everything, so we use it as it stands, and give no warning.
+- **How deep is a line that's indented with a tab?** We don't guess. It's reported, and a mistake below
+  it that depends on its depth is reported only once it's mended, so that no good line is blamed.
 
 ## Rules that must always hold
 1. Every item, carton and crate is on exactly one list.
@@ -29,4 +31,5 @@
 - A line that's indented with anything but spaces has no known depth. Until it's mended, the lines
   below it aren't checked against it or against the lines above it, but only against each other.
 - A blank line or a comment that breaks a rule is reported, and has no effect on the nesting.
+- A name that has only whitespace and zero-width characters is blank.
 - A weight of more than 2^63 - 1 grams is a violation. Totals may be larger.

@@ -63,7 +63,19 @@ totals.
 | 101 | The output couldn't be written. |
 
 ## What's proved, and what's tested
-These are proved of the lists as they're worked out, for any inventory that has been read:
+The proofs hold for any input, but say nothing of a run that panics or runs out of memory.
+
+**Reading** (the rules are stated in src/grammar.stet and src/nesting.stet). It's proved that:
+- A line of clean text that names a thing is well written just when FORMAT.md says so. It then gives
+  its own kind, name, room and figures, exact to the gram.
+- Each good line becomes exactly one thing, inside the container that its indentation shows, and no
+  thing comes from anywhere else.
+- The bad lines are collected by their numbers, in order, and no other line is. Which lines are bad
+  below another bad line is as NOTES.md says.
+- An inventory with a bad line gives no lists, and exit code 1. Any other is accepted.
+- Names of the same room share one list. Rooms keep the order and spelling of their first mention.
+
+**Weighing and listing** (src/rules.stet). It's proved that:
 - Every item, carton and crate is on exactly one list: that of its own room, or else of the nearest
   enclosing container that has one, or else the list for no room.
 - A container weighs its gross weight, or without one, its empty weight plus its contents.
@@ -72,7 +84,28 @@ These are proved of the lists as they're worked out, for any inventory that has 
 - The lists' totals add up to exactly what the whole load weighs, and so do their counts of missing
   figures.
 
-Reading the file is only tested, including nesting, matching room names and reporting violations. So
-is printing, including the word "incomplete", the N of `in line N` and the notes. The printed lists
-are compared with a separate model on generated inventories, and the built program is run on a
-million lines. Indexes, and sums against overflow, are checked at run time.
+**The report** (src/wording.stet). It's proved that:
+- Its lines say just what those rules give, in order and with none left out. That covers the rooms,
+  the rows, their indentation, "take from", "holds things for other lists", and the notes under a
+  total.
+- The N of `in line N` is the outermost weighed container around the thing, and its weight is counted.
+- A list's total, or the whole load's, says "incomplete" exactly when a figure that it needs is
+  missing.
+- A printed weight is exact. One that's small enough for the format reads back as the same grams.
+
+**Where the proofs stop.** These are only tested:
+- Splitting the input into lines and passing each to the reader, writing the report's lines and the
+  violations out, and the other exit codes. The proof of the report sees the lines that go through
+  `say` in src/report.stet, as they all do.
+- Which text is clean, which lines are blank or comments, and which are indented with something other
+  than spaces. It's only proved that a line which begins with a letter from a to z, after any spaces,
+  is never skipped, and that an indentation is the number of those spaces.
+- Tidying a line's whitespace, and which names count as the same room. The claims use the same calls
+  to the unicode library as the code does, and suppose that they return.
+- The reason that's given for a bad line, and the widths of the report's columns.
+
+The tests compare the whole report with a separate model, on generated inventories that have crates,
+comments, several widths of indentation and several spellings of a room. They compare the reported lines with
+another model, on short inventories of good and bad lines and on every one-byte change to a sample.
+The built program is run on a million lines, with and without mistakes. Indexes, and sums against
+overflow, are checked at run time.
