@@ -99,3 +99,20 @@ test "a room that's called No room has a list of its own" {
   lines = report_on("item a | room = No room\nitem b")
   expect lines.starts_with("Room: No room\n") and lines.contains("\nNo room\n")
 }
+
+test "a room that was pasted with a zero-width space is still one room" {
+  text = """
+    item Kettle | room = Kitchen | weight = 1 kg
+    item Fridge | room = Kitchen\u{200b} | weight = 60 kg
+    """
+  expect report_on(text) == """
+    Room: Kitchen
+      line  counted  what
+         1     1 kg  item Kettle
+         2    60 kg  item Fridge
+      Total: 61 kg
+
+    Whole load: 2 items, 0 cartons, 0 crates
+    Total: 61 kg
+    """
+}
