@@ -1,3 +1,4 @@
+import unicode
 import ./inventory { Inventory }
 import ./reader { Reader }
 
@@ -5,4 +6,18 @@ pub fn read_inventory(text: [u8]) -> Inventory {
   var input = Reader.new()
   for line in text.split('\n') { input.read(line) }
   input.finish()
+}
+
+// Each character that Unicode says isn't shown, but for the direction marks, which no line may
+// hold.
+pub fn invisible_chars() -> List<Char> {
+  bounds = unicode.property_ranges("Default_Ignorable_Code_Point") else panic("Unicode has it")
+  var chars = List<Char>()
+  for range in bounds.chunks(2) {
+    for code in range[0]..=range[1] {
+      chars.push(Char.of(u32(code)) else panic("these are all characters"))
+    }
+  }
+
+  chars.filter(char => not char.is_unsafe_to_print())
 }

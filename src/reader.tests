@@ -1,4 +1,5 @@
-import ./helpers { read_inventory }
+import unicode
+import ./helpers { invisible_chars, read_inventory }
 
 // Lists each thing as "name", or as "name<container".
 fn nesting(text: Str) -> Text {
@@ -40,6 +41,26 @@ test "rooms that differ in case, spacing or how an accent was typed are one room
   found = read_inventory(text)
   expect found.rooms == ["Zoé's Room", "Hall"]
   expect found.entries.map(entry => entry.room) == [0, 1, 0]
+}
+
+fn rooms(names: [Text]) -> List<Text> {
+  read_inventory(names.map(name => "item a | room = {name}").join("\n")).rooms
+}
+
+test "no invisible character makes another room, wherever it's put" {
+  name = "Zoe\u{301}'s den"
+  for char in invisible_chars() {
+    var spellings: List<Text> = [name, "{char} {name} {char}", "Zoé's {char} den"]
+    for (at, _) in unicode.char_indices(name) { spellings.push("{name[..at]}{char}{name[at..]}") }
+    expect rooms(spellings) == [name]
+  }
+}
+
+test "rooms whose names look different stay apart" {
+  names: List<Text> = [
+    "Den 2", "Den2", "Den-2", "Den 22", "Den ²", "Dén 2", "Den 2 🛏", "书房", "厨房",
+  ]
+  expect rooms(names) == names
 }
 
 test "bad indentation is reported" {

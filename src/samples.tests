@@ -12,12 +12,13 @@ pub table Name | written: Str         | shown: Str {
 }
 
 // Spellings that have the same `room` name the same room.
-pub table Spelling | written: Str  | shown: Str    | room: Int {
-  attic            | "Attic"       | "Attic"       | 0
-  hall             | "Big hall"    | "Big hall"    | 1
-  loud_hall        | "BIG   HALL"  | "BIG HALL"    | 1
-  cafe             | "Café"        | "Café"        | 2
-  combining_cafe   | "cafe\u{301}" | "cafe\u{301}" | 2
+pub table Spelling | written: Str        | shown: Str          | room: Int {
+  attic            | "Attic"             | "Attic"             | 0
+  hall             | "Big hall"          | "Big hall"          | 1
+  loud_hall        | "BIG   HALL"        | "BIG HALL"          | 1
+  pasted_hall      | "Big \u{200b} hall" | "Big \u{200b} hall" | 1
+  cafe             | "Café"              | "Café"              | 2
+  combining_cafe   | "cafe\u{301}"       | "cafe\u{301}"       | 2
 }
 
 table Filler   | text: Str {
