@@ -26,8 +26,8 @@ control character other than a tab, or a mark that changes the direction of text
 
 ## Names
 A name, of a thing or a room, is any text that isn't blank and has no `|` or `=`. A run of whitespace
-counts as one space. Two things may have the same name. Rooms whose names differ only in case, or in
-how an accent was typed, are the same room.
+counts as one space. Two things may have the same name. Rooms whose names differ only in case, in
+how an accent was typed, or in invisible characters such as a zero-width space, are the same room.
 
 ## Fields
 Each is optional, and may be given once, in any order.

@@ -100,8 +100,8 @@ The proofs hold for any input, but say nothing of a run that panics or runs out 
 - Which text is clean, which lines are blank or comments, and which are indented with something other
   than spaces. It's only proved that a line which begins with a letter from a to z, after any spaces,
   is never skipped, and that an indentation is the number of those spaces.
-- Tidying a line's whitespace, and which names count as the same room. The claims use the same calls
-  to the unicode library as the code does, and suppose that they return.
+- Tidying a line's whitespace, and which names count as the same room. The claims use the same
+  functions for these as the code does, and suppose that they return.
 - The reason that's given for a bad line, and the widths of the report's columns.
 
 The tests compare the whole report with a separate model, on generated inventories that have crates,

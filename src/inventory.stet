@@ -1,6 +1,6 @@
 // An inventory is a flat list of things in the file's order, each of which points back to its
 // container. That lets every calculation be a loop, however deep the nesting is.
-import unicode
+import ./names
 import ./rules
 import ./syntax { Kind, Thing }
 import ./weight { Grams }
@@ -31,11 +31,11 @@ pub type Inventory {
     if entry.room is some(room) { room < @rooms.size }
   }
   // Each room can be found by its name, so no room has two lists.
-  claim every at, room in @rooms { @room_by_key.get(unicode.name_key(room)) == at }
-  claim every key, at in @room_by_key { at < @rooms.size and key == unicode.name_key(@rooms[at]) }
+  claim every at, room in @rooms { @room_by_key.get(names.key(room)) == at }
+  claim every key, at in @room_by_key { at < @rooms.size and key == names.key(@rooms[at]) }
 
-// Whether two names differ only in case, or in how an accent was typed.
-pub spec fn is_same_room(a: Str, b: Str) -> Bool { unicode.name_key(a) == unicode.name_key(b) }
+// Whether two names differ only in case, in how an accent was typed or in invisible characters.
+pub spec fn is_same_room(a: Str, b: Str) -> Bool { names.key(a) == names.key(b) }
 
 // Whether an entry has just what was written of a thing.
 pub spec fn is_entry_for(entry: Entry, thing: Thing, rooms: [Text]) -> Bool {
@@ -77,7 +77,7 @@ pub fn Inventory.add(edit self, line_number: Int, take thing: Thing, container: 
 }
 
 fn Inventory.find_or_add_room(edit self, name: Str) -> Size {
-  room = @room_by_key.get_or_insert(unicode.name_key(name), @rooms.size)
+  room = @room_by_key.get_or_insert(names.key(name), @rooms.size)
   if room == @rooms.size { @rooms.push(name) }
   room
 }
