@@ -33,6 +33,12 @@ test "zero-width characters alone are no name, for a thing or for a room" {
     == "'room' has no value; leave it out if it isn't known"
 }
 
+test "what's left of a deleted emoji is no name" {
+  expect complaint("item Lamp | room = \u{fe0f}")
+    == "'room' has no value; leave it out if it isn't known"
+  expect complaint("item \u{fe0f}") == "the item has no name"
+}
+
 test "a forgotten | doesn't turn a field into a name" {
   expect complaint(each("item Lamp room = Hall", "item Lamp | room = Hall weight = 2 kg"))
     == "each field needs a | before it, and a name can't hold ="
