@@ -1,5 +1,6 @@
 // FORMAT.md's rules on one line, in the terms that claims use. They're about a line whose runs of
 // whitespace have each been made one space. None of this runs.
+import unicode
 import ./syntax { Thing }
 import ./weight { Grams }
 
@@ -41,8 +42,11 @@ pub spec fn says(text: [u8], thing: Thing) -> Bool {
   head(text) == thing.kind.name + " " + thing.name and has_fields(thing, fields(text))
 }
 
+// A name has something that can be seen.
 spec fn is_name(text: [u8]) -> Bool {
-  not text.has('=') and any char in utf8_chars(text) { not is_blank_char(char) }
+  not text.has('=') and any char in utf8_chars(text) {
+    not is_blank_char(char) and not unicode.is_default_ignorable_spec(char)
+  }
 }
 
 // Whether a field is allowed on a kind of thing, whatever other fields it has.
