@@ -42,12 +42,14 @@ pub spec fn says(text: [u8], thing: Thing) -> Bool {
   head(text) == thing.kind.name + " " + thing.name and has_fields(thing, fields(text))
 }
 
-// A name has something that can be seen.
-spec fn is_name(text: [u8]) -> Bool {
-  not text.has('=') and any char in utf8_chars(text) {
+// Whether a text has something that can be seen.
+pub spec fn is_seen(text: [u8]) -> Bool {
+  any char in utf8_chars(text) {
     not is_blank_char(char) and not unicode.is_default_ignorable_spec(char)
   }
 }
+
+spec fn is_name(text: [u8]) -> Bool { not text.has('=') and is_seen(text) }
 
 // Whether a field is allowed on a kind of thing, whatever other fields it has.
 pub spec fn is_field(kind: [u8], field: [u8]) -> Bool {

@@ -2,6 +2,7 @@
 // as a zero-width space or a soft hyphen. A name keeps them, since they can shape its letters and
 // emoji.
 import unicode
+import ./grammar
 
 // Two names of rooms have the same key just when they name the same room.
 pub fn key(name: Str) -> Text {
@@ -11,4 +12,19 @@ pub fn key(name: Str) -> Text {
   }
 
   unicode.name_key(unicode.words(visible).join(" "))
+}
+
+// Returns whether a character leaves no mark.
+pub fn is_unseen(char: Char) -> Bool { char.is_space() or unicode.is_default_ignorable(char) }
+
+pub fn is_blank(text: Str) -> Bool {
+  claim result == not grammar.is_seen(text)
+
+  for char in text.chars {
+    invariant grammar.is_seen(_rest) == grammar.is_seen(text)
+
+    if not is_unseen(char) { return false }
+  }
+
+  true
 }

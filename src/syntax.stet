@@ -1,6 +1,7 @@
 // What one line of an inventory says. FORMAT.md defines the syntax.
 import unicode
 import ./grammar
+import ./names
 import ./weight { Grams }
 
 pub table Kind | with_article: Str {
@@ -178,7 +179,7 @@ fn parse_head(head: Str) -> Thing {
   (word, rest) = head.cut(' ')
   kind = Kind.from_name(word) else fail Problem.unknown_kind(word)
   name = rest else fail Problem.no_name(kind)
-  if name.is_blank() { fail Problem.no_name(kind) }
+  if names.is_blank(name) { fail Problem.no_name(kind) }
 
   // Otherwise a field whose | was forgotten would pass as part of the name.
   if name.has('=') { fail Problem.no_separator }
@@ -189,7 +190,7 @@ fn parse_head(head: Str) -> Thing {
 fn parse_field(written: Str) -> (Field, Str) {
   (before, some(after)) = written.cut('=') else fail Problem.not_a_field(written)
   field = Field.from_name(before.trim()) else fail Problem.unknown_field(before.trim())
-  if after.is_blank() { fail Problem.no_value(field) }
+  if names.is_blank(after) { fail Problem.no_value(field) }
   if after.has('=') { fail Problem.no_separator }
 
   (field, after.trim())
