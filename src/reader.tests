@@ -119,3 +119,13 @@ test "a bad comment closes nothing, and holds nothing" {
   expect complaints(concat(["item a\n", comment, "  item b"]))
     == ["line 2: the line isn't UTF-8 text", "line 3: an item can't be inside the item on line 1"]
 }
+
+test "a line that looks blank, or like a comment, is skipped" {
+  line = each("\u{200b}", "\u{feff}# Pasted from another file")
+  expect complaints("crate A\n  carton B\n{line}\n    item c\n  item d") == []
+}
+
+test "a zero-width space in an indentation gets no other line blamed" {
+  expect complaints("crate A\n  carton B\n\u{200b}    item c\n    item d\n  item e")
+    == ["line 3: indent with plain spaces only"]
+}
