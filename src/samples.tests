@@ -25,6 +25,8 @@ table Filler   | text: Str {
   empty        | ""
   blank        | " \t "
   comment      | "# crate A | gross = 1 kg"
+  unseen       | "\u{200b}"
+  joined_file  | "\u{feff}# Another list"
   deep_comment | "   \t      #"
 }
 

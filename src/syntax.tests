@@ -1,3 +1,5 @@
+import ./helpers { invisible_chars }
+
 test "a line gives a kind, a name and fields in any order" {
   expect parse("item Lamp") == Thing { kind: :item, name: "Lamp" }
   expect parse("  item Lamp|weight=2kg|room=Study")
@@ -14,6 +16,22 @@ test "a name keeps its punctuation, and its whitespace is tidied" {
 test "blank lines and comments are skipped" {
   expect is_skipped(each("", " \t ", "# item Lamp", "\t # a | b"))
   expect not is_skipped("item #1")
+}
+
+test "no invisible character hides a blank line, a comment or an indentation" {
+  for char in invisible_chars() {
+    for start in ["{char}", " {char}", "{char} ", " {char}{char}\t"] {
+      expect (start, scan(start), scan("{start}# a")) == (start, :skipped, :skipped)
+      expect (start, scan("{start} item a")) == (start, :not_spaces)
+    }
+  }
+}
+
+test "no character but # makes a line with a thing on it be skipped" {
+  for code in 0..=0x10ffff {
+    char = Char.of(u32(code)) else continue
+    expect (code, is_skipped("{char}item a # b")) == (code, char == '#')
+  }
 }
 
 fn complaint(line: [u8]) -> Text {
