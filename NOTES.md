@@ -33,5 +33,6 @@
 - A blank line or a comment that breaks a rule is reported, and has no effect on the nesting.
 - The invisible characters are Unicode's default ignorable ones. A name is printed with them, since
   they can shape its letters and emoji.
-- A name that has only whitespace and invisible characters is blank.
+- A name or a line that has only whitespace and invisible characters is blank. They may also come
+  before a comment's `#`.
 - A weight of more than 2^63 - 1 grams is a violation. Totals may be larger.

@@ -94,7 +94,7 @@ pub fn scan(line: [u8]) -> Line {
   }
 
   indent = line.skip(0, " ")
-  if line[indent..].decode_char(0) is some((char, _)) and char.is_space() { return :not_spaces }
+  if begins_with_gap(line[indent..]) { return :not_spaces }
 
   thing = parse(line) catch problem { return :miswritten(indent, problem) }
   :written(indent, thing)
@@ -109,8 +109,23 @@ fn is_skipped(line: [u8]) -> Bool {
 }
 
 fn is_skipped_text(raw: Str) -> Bool {
-  text = unicode.trim(raw)
+  text = unicode.trim_where(raw, names.is_unseen)
   text.is_empty() or text.starts_with("#")
+}
+
+// Returns whether there's whitespace before the first thing that can be seen.
+fn begins_with_gap(text: [u8]) -> Bool {
+  claim if text.get(0) is some('a'..='z') { not result }
+
+  var at = 0
+  while text.decode_char(at) is some((char, size)) and names.is_unseen(char) {
+    invariant if text.get(0) is some('a'..='z') { at == 0 }
+
+    if char.is_space() { return true }
+    at += size
+  }
+
+  false
 }
 
 // Returns a line's text. Every line has to pass this, even one that's skipped.
