@@ -81,6 +81,11 @@ test "a bad weight is explained" {
     == "the weight '99999999999999999 kg' is too large"
 }
 
+test "a complaint shows the invisible character that caused it" {
+  expect complaint("\u{feff}item Lamp")
+    == "expected item, carton or crate, but found '<U+FEFF>item'"
+}
+
 test "text that a terminal can't safely show is refused" {
   expect complaint(concat(["item ", [u8(0xff)]])) == "the line isn't UTF-8 text"
 
