@@ -86,6 +86,17 @@ test "a complaint shows the invisible character that caused it" {
     == "expected item, carton or crate, but found '<U+FEFF>item'"
 }
 
+test "wherever an invisible character spoils a line, the complaint names it" {
+  char = each('\u{ad}', '\u{200b}', '\u{fe0f}', '\u{e0100}')
+  line = "crate C | gross = 2.5 kg | room = Hall | "
+  for at in 0..=line.size {
+    said = complaint("{line[..at]}{char}{line[at..]}")
+    is_in_name = at is 6..=8 | 33..=39
+    expect (at, said.contains("<U+{Int(char).hex(4).upper_ascii()}>")) == (at, not is_in_name)
+    expect not said.contains("{char}")
+  }
+}
+
 test "text that a terminal can't safely show is refused" {
   expect complaint(concat(["item ", [u8(0xff)]])) == "the line isn't UTF-8 text"
 
