@@ -35,4 +35,6 @@
   they can shape its letters and emoji.
 - A name or a line that has only whitespace and invisible characters is blank. They may also come
   before a comment's `#`.
+- An invisible character in a kind, a field's name or a weight is a violation, and the message
+  spells it out, as in `<U+200B>`.
 - A weight of more than 2^63 - 1 grams is a violation. Totals may be larger.

@@ -38,20 +38,34 @@ pub fn Problem.message(self) -> Text {
   match self {
     :not_utf8 => "the line isn't UTF-8 text"
     :control_character => "the line holds a control character or a direction mark"
-    :unknown_kind(word) => "expected item, carton or crate, but found '{word}'"
+    :unknown_kind(word) => "expected item, carton or crate, but found {quoted(word)}"
     :no_name(kind) => "the {kind.name} has no name"
     :no_separator => "each field needs a | before it, and a name can't hold ="
-    :not_a_field(text) => "expected 'field = value' after |, but found '{text}'"
-    :unknown_field(word) => "expected room, weight, empty or gross, but found '{word}'"
+    :not_a_field(text) => "expected 'field = value' after |, but found {quoted(text)}"
+    :unknown_field(word) => "expected room, weight, empty or gross, but found {quoted(word)}"
     :misplaced_field(:item, field) => "an item takes 'weight', not '{field.name}'"
     :misplaced_field(kind, field) =>
       "{kind.with_article} takes 'gross' or 'empty', not '{field.name}'"
     :repeated_field(field) => "'{field.name}' is given twice"
     :no_value(field) => "'{field.name}' has no value; leave it out if it isn't known"
     :bad_weight(text, :malformed) =>
-      "expected a weight such as '2.5 kg', with up to three decimals, but found '{text}'"
-    :bad_weight(text, :too_large) => "the weight '{text}' is too large"
+      "expected a weight such as '2.5 kg', with up to three decimals, but found {quoted(text)}"
+    :bad_weight(text, :too_large) => "the weight {quoted(text)} is too large"
   }
+}
+
+// Spells out any invisible character, which may be all that's wrong with the text.
+fn quoted(text: Str) -> Text {
+  var shown = ""
+  for char in text.chars {
+    if unicode.is_default_ignorable(char) {
+      shown.add("<U+{Int(char).hex(4).upper_ascii()}>")
+    } else {
+      shown.push_char(char)
+    }
+  }
+
+  "'{shown}'"
 }
 
 table takes(kind: Kind, field: Field) -> Bool {
