@@ -24,7 +24,8 @@ fn main() -> u8 {
     last Reader.finish returned accepted and identical(accepted, listed)
   }
 
-  claim if Reader.finish failed _ { result == 1 }
+  claim (Reader.finish failed _) == (result == 1)
+  claim if Reader.finish returned _ { result == 0 or result == 101 }
   claim if result == 0 {
     after Reader.finish(_) returned _ { report.write returned _ }
   }
