@@ -16,7 +16,8 @@ optional.
 
 Blank lines are skipped, and so are comments, which begin with `#` after any indentation. Anywhere
 else, `#` is ordinary text, as in `carton Box #3`. Lines end with LF or CR LF. No line may hold a
-control character other than a tab, or a mark that changes the direction of text.
+control character other than a tab, a line or paragraph separator, or a mark that changes the
+direction of text.
 
 ## Nesting
 - Indent with spaces only, as many as you like. What's in no container isn't indented.

@@ -5,7 +5,13 @@
   speaks of "the nearest enclosing container". We allow a carton in a carton and a crate in a crate,
   to any depth, and refuse a crate in a carton.
 - **What if a gross weight is less than the weights recorded inside it?** The brief says that a gross
-  weight includes everything, so we use it as it stands, and give no warning.
+  weight includes everything, so we use it as it stands, and give no warning. A crate with a gross
+  weight of 1 kg that holds a 50 kg item counts as 1 kg. We could warn, or refuse it.
+- **Is a room's total complete if its things are weighed with another room's crate?** We say so: they
+  add nothing there, so it may be a plain `0 kg`, with a note below. We could mark it incomplete.
+- **Should spellings of a room that are nearly alike share a list?** `Tom's` and `Tom’s` don't, and nor
+  do `Study` and `Study # fragile`. Case goes by Unicode's default rules, so Turkish `Yatak odası` and
+  `YATAK ODASI` don't either. We could join more, at the risk of joining two real rooms.
 - **How deep is a line that's indented with a tab?** We don't guess. It's reported, and a mistake below
   it that depends on its depth is reported only once it's mended, so that no good line is blamed.
 
@@ -28,6 +34,8 @@
 - A figure that's missing inside a gross weight doesn't make any list's total incomplete.
 - An inventory with nothing in it is valid, and weighs 0 kg.
 - Whether a thing may be inside a bad line is checked only once that line is mended.
+- A bad line that's indented with spaces, or not at all, closes containers as a good one would. So a
+  line below it may be reported as out of line until it's mended.
 - A line that's indented with anything but spaces has no known depth. Until it's mended, the lines
   below it aren't checked against it or against the lines above it, but only against each other.
 - A blank line or a comment that breaks a rule is reported, and has no effect on the nesting.
@@ -37,4 +45,5 @@
   before a comment's `#`.
 - An invisible character in a kind, a field's name or a weight is a violation, and the message
   spells it out, as in `<U+200B>`.
+- The private-use characters U+10FE80 to U+10FEFF are refused as control characters.
 - A weight of more than 2^63 - 1 grams is a violation. Totals may be larger.

@@ -72,7 +72,9 @@ The proofs hold for any input, but say nothing of a run that panics or runs out 
   thing comes from anywhere else.
 - The bad lines are collected by their numbers, in order, and no other line is. Which lines are bad
   below another bad line is as NOTES.md says.
-- An inventory with a bad line gives no lists, and exit code 1. Any other is accepted.
+- An inventory with a bad line gives no lists, and exit code 1. Any other is accepted, and never
+  gives that code.
+- Every name has a character that's neither whitespace nor invisible.
 - Names of the same room share one list. Rooms keep the order and spelling of their first mention.
 
 **Weighing and listing** (src/rules.stet). It's proved that:
