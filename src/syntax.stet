@@ -133,8 +133,6 @@ fn begins_with_gap(text: [u8]) -> Bool {
 
   var at = 0
   while text.decode_char(at) is some((char, size)) and names.is_unseen(char) {
-    invariant if text.get(0) is some('a'..='z') { at == 0 }
-
     if char.is_space() { return true }
     at += size
   }
