@@ -54,6 +54,10 @@ brackets say how heavy something is to lift, and are never added.
 contents appear on their own rooms' lists and add nothing there, and both lists say so under their
 totals.
 
+**Spell each room the same way throughout.** [FORMAT.md](FORMAT.md#names) lists the few differences
+that are ignored, and any other difference in spelling makes another room. `Study # fragile` isn't
+`Study`. Case goes by Unicode's default rules, so Turkish `Yatak odası` isn't `YATAK ODASI`.
+
 ## Exit codes
 | Code | Meaning |
 |-|-|
