@@ -116,3 +116,39 @@ test "a room that was pasted with a zero-width space is still one room" {
     Total: 61 kg
     """
 }
+
+test "a room that was typed with a curly apostrophe is still one room" {
+  text = """
+    item Bed | room = Tom's room | weight = 40 kg
+    item Desk | room = Tom’s room | weight = 20 kg
+    """
+  expect report_on(text) == """
+    Room: Tom's room
+      line  counted  what
+         1    40 kg  item Bed
+         2    20 kg  item Desk
+      Total: 60 kg
+
+    Whole load: 2 items, 0 cartons, 0 crates
+    Total: 60 kg
+    """
+}
+
+test "a heading keeps the apostrophe of its first mention, and a thing keeps its own" {
+  text = """
+    crate C1 | room = Zoe’s den | gross = 30 kg
+      item Zoe's lamp | room = ZOE'S DEN | weight = 2 kg
+    item Rug | room = zoe‘s den | weight = 5 kg
+    """
+  expect report_on(text) == """
+    Room: Zoe’s den
+      line    counted  what
+         1      30 kg  crate C1  [gross weight]
+         2  in line 1    item Zoe's lamp  [weighs 2 kg]
+         3       5 kg  item Rug
+      Total: 35 kg
+
+    Whole load: 2 items, 0 cartons, 1 crate
+    Total: 35 kg
+    """
+}
