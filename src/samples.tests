@@ -19,6 +19,9 @@ pub table Spelling | written: Str        | shown: Str          | room: Int {
   pasted_hall      | "Big \u{200b} hall" | "Big \u{200b} hall" | 1
   cafe             | "Café"              | "Café"              | 2
   combining_cafe   | "cafe\u{301}"       | "cafe\u{301}"       | 2
+  den              | "Tom's den"         | "Tom's den"         | 3
+  curly_den        | "Tom’s den"         | "Tom’s den"         | 3
+  backward_den     | "TOM‘S DEN"         | "TOM‘S DEN"         | 3
 }
 
 table Filler   | text: Str {
