@@ -27,8 +27,14 @@ direction of text.
 
 ## Names
 A name, of a thing or a room, is any text that isn't blank and has no `|` or `=`. A run of whitespace
-counts as one space. Two things may have the same name. Rooms whose names differ only in case, in
-how an accent was typed, or in invisible characters such as a zero-width space, are the same room.
+counts as one space. Two things may have the same name.
+
+Two rooms are the same if their names differ only in these ways:
+- Case, by Unicode's default rules. So `Straße` is `STRASSE`.
+- How an accent was typed, or any other choice between spellings that Unicode calls canonically
+  equivalent.
+- Invisible characters, such as a zero-width space.
+- Which of the apostrophes `'`, `’` (U+2019) and `‘` (U+2018) was typed.
 
 ## Fields
 Each is optional, and may be given once, in any order.

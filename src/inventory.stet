@@ -34,7 +34,7 @@ pub type Inventory {
   claim every at, room in @rooms { @room_by_key.get(names.key(room)) == at }
   claim every key, at in @room_by_key { at < @rooms.size and key == names.key(@rooms[at]) }
 
-// Whether two names differ only in case, in how an accent was typed or in invisible characters.
+// Whether two names differ only in the ways that FORMAT.md lists.
 pub spec fn is_same_room(a: Str, b: Str) -> Bool { names.key(a) == names.key(b) }
 
 // Whether an entry has just what was written of a thing.

@@ -8,7 +8,8 @@ import ./grammar
 pub fn key(name: Str) -> Text {
   var visible = ""
   for char in name.chars {
-    if not unicode.is_default_ignorable(char) { visible.push_char(char) }
+    if unicode.is_default_ignorable(char) { continue }
+    visible.push_char(if char is '‘' | '’' { '\'' } else { char })
   }
 
   unicode.name_key(unicode.words(visible).join(" "))
