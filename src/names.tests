@@ -1,6 +1,7 @@
 // Checks which names are one room, against FORMAT.md. The claims can't, since they share `key` with
 // the code.
-import ./helpers { read_inventory }
+import unicode
+import ./helpers { invisible_chars, read_inventory }
 
 // Expects two names to share a list exactly when they have the same plain spelling. Each pair has a
 // name as it's written, and then that spelling.
@@ -71,4 +72,35 @@ test "changing a piece of a name makes another room just when FORMAT.md says" (n
   }
 
   expect_rooms(spell(names))
+}
+
+// Each character that a room's name may hold, but for whitespace and the invisible ones.
+fn visible_chars() -> List<Char> {
+  invisible = Set.of(invisible_chars())
+  var chars = List<Char>()
+  for code in 0..=0x10ffff {
+    char = Char.of(u32(code)) else continue
+    is_refused = char.is_unsafe_to_print() or char is '|' | '='
+    if not is_refused and not char.is_space() and not invisible.has(char) { chars.push(char) }
+  }
+
+  chars
+}
+
+test "a name with one more visible character is another room, wherever that's put" {
+  (before, after) = each(("", "Den"), ("Girl", "s"), ("1", "1"), ("Den", ""))
+  without = key(before + after)
+  expect visible_chars().filter(char => key("{before}{char}{after}") == without) == []
+}
+
+// Unicode's canonical caseless match (its rule D145), with the three apostrophes as one.
+fn plain_spelling(name: Str) -> Text {
+  straight = name.replace("\u{2018}", "'").replace("\u{2019}", "'")
+  unicode.nfd(unicode.fold_full(unicode.nfd(straight)))
+}
+
+test "no visible character is taken for another, a space or nothing, unless FORMAT.md says so" {
+  var names: List<Text> = ["xy", "x y"]
+  for char in visible_chars() { names.push("x{char}y") }
+  expect_rooms(names.map(name => (name, plain_spelling(name))))
 }

@@ -152,3 +152,36 @@ test "a heading keeps the apostrophe of its first mention, and a thing keeps its
     Total: 35 kg
     """
 }
+
+test "rooms that differ by a full stop, or by where an apostrophe is, have their own lists" {
+  text = """
+    item Sofa | room = Flat 1.1 | weight = 50 kg
+    item Table | room = Flat 11 | weight = 20 kg
+    item Cot | room = Girl's room | weight = 9 kg
+    item Bunks | room = Girls' room | weight = 45 kg
+    """
+  expect report_on(text) == """
+    Room: Flat 1.1
+      line  counted  what
+         1    50 kg  item Sofa
+      Total: 50 kg
+
+    Room: Flat 11
+      line  counted  what
+         2    20 kg  item Table
+      Total: 20 kg
+
+    Room: Girl's room
+      line  counted  what
+         3     9 kg  item Cot
+      Total: 9 kg
+
+    Room: Girls' room
+      line  counted  what
+         4    45 kg  item Bunks
+      Total: 45 kg
+
+    Whole load: 4 items, 0 cartons, 0 crates
+    Total: 124 kg
+    """
+}
