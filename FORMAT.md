@@ -44,7 +44,7 @@ Each is optional, and may be given once, in any order.
 | `room`   | anything          | Where it goes. Without one, it takes the room of the nearest enclosing container that has one. |
 | `weight` | an item           | What it weighs. |
 | `empty`  | a carton or crate | What it weighs with nothing in it. |
-| `gross`  | a carton or crate | What it weighs with everything in it. If this is given, neither `empty` nor the contents are added to it. |
+| `gross`  | a carton or crate | What it weighs with everything in it. If this is given, neither `empty` nor the contents are added to it, and there's a warning if they come to more. |
 
 A weight is digits, perhaps with a point and one to three more digits, and then `kg`: `12 kg`,
 `0.25kg`. Leave out a weight that you don't know, since `0 kg` means that it weighs nothing.

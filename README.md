@@ -54,6 +54,13 @@ brackets say how heavy something is to lift, and are never added.
 contents appear on their own rooms' lists and add nothing there, and both lists say so under their
 totals.
 
+**A gross weight that's less than its recorded parts** gets a warning, since it's probably a typo
+that understates the load. The recorded parts are the container's empty weight plus what each thing
+directly inside it weighs, and a missing figure adds nothing. The gross weight still counts as
+recorded. The warnings come last, after a blank line, in the file's order:
+
+    Check line 1: crate LV2 has a gross weight of 39.5 kg, but its recorded parts come to 290 kg.
+
 **Spell each room the same way throughout.** [FORMAT.md](FORMAT.md#names) lists the few differences
 that are ignored, and any other difference in spelling makes another room. `Study # fragile` isn't
 `Study`. Case goes by Unicode's default rules, so Turkish `Yatak odası` isn't `YATAK ODASI`.
@@ -61,7 +68,7 @@ that are ignored, and any other difference in spelling makes another room. `Stud
 ## Exit codes
 | Code | Meaning |
 |-|-|
-| 0 | The lists were printed, even if a total is incomplete. |
+| 0 | The lists were printed, even if a total is incomplete or there's a warning. |
 | 1 | The inventory breaks the format. Bad lines are named on standard error, and no list is printed. |
 | 2 | The command line is wrong, or the file can't be read. |
 | 101 | The output couldn't be written. |

@@ -1,5 +1,5 @@
 // These tests run the real main on a simulated machine.
-import server/scenarios { CommandResult, run_command }
+import server/scenarios { CommandResult, run_command, write_file }
 
 const lamp = "item Lamp | room = Study | weight = 2 kg\n"
 const lamp_report = """
@@ -36,6 +36,46 @@ test "an empty inventory has no lists" with scenarios {
   with_tool(() => {
     expect run_command("", input: "")
       == CommandResult { stdout: "Whole load: 0 items, 0 cartons, 0 crates\nTotal: 0 kg\n" }
+  })
+}
+
+test "a warning comes last on standard output, and the exit code is 0" with scenarios {
+  move = """
+    crate LV2 | empty = 110 kg | gross = 39.5 kg
+      item Double bed | room = Bedroom | weight = 100 kg
+      item Washing machine | room = Kitchen | weight = 71 kg
+      carton Toys | room = Bedroom | gross = 9 kg
+
+    """
+  stdout = """
+    Room: Bedroom
+      line    counted  what
+         2  in line 1  item Double bed  [weighs 100 kg; take from crate LV2 on line 1]
+         4  in line 1  carton Toys  [gross weight 9 kg; take from crate LV2 on line 1]
+      Total: 0 kg
+      This leaves out 2 things above, weighed with a container on another list.
+
+    Room: Kitchen
+      line    counted  what
+         3  in line 1  item Washing machine  [weighs 71 kg; take from crate LV2 on line 1]
+      Total: 0 kg
+      This leaves out 1 thing above, weighed with a container on another list.
+
+    No room
+      line    counted  what
+         1    39.5 kg  crate LV2  [gross weight; holds things for other lists]
+      Total: 39.5 kg
+      This includes 3 things on other lists, weighed with a container on this one.
+
+    Whole load: 2 items, 1 carton, 1 crate
+    Total: 39.5 kg
+
+    Check line 1: crate LV2 has a gross weight of 39.5 kg, but its recorded parts come to 290 kg.
+
+    """
+  with_tool(() => {
+    write_file("move.txt", move)
+    expect run_command("move.txt") == CommandResult { stdout }
   })
 }
 

@@ -133,6 +133,23 @@ fn add_list(heading: Str, room: Int?, all: [Expected], edit lines: List<Text>) {
   lines.push("")
 }
 
+fn warnings_on(things: [Packed]) -> List<Text> {
+  var lines = List<Text>()
+  for thing in things {
+    parts = (thing.details.own else 0) + weigh(thing.contents).0
+    if thing.details.gross is some(gross) and gross < parts {
+      lines.push(
+        "Check line {thing.line_number}: {thing.kind.name} {thing.details.name.shown} has a gross "
+          + "weight of {kilograms(gross)}, but its recorded parts come to {kilograms(parts)}."
+      )
+    }
+
+    lines.append(warnings_on(thing.contents))
+  }
+
+  lines
+}
+
 test "the report agrees with the model" (steps: List<Step>) {
   sample = Sample.new(steps)
   var rows = List<Expected>(), around = List<Outer>()
@@ -151,6 +168,9 @@ test "the report agrees with the model" (steps: List<Step>) {
   expected.push("Whole load: {census.join(", ")}")
   (grams, missing) = weigh(sample.things)
   expected.push("Total: {total_text(grams, missing)}")
+  warnings = warnings_on(sample.things)
+  if not warnings.is_empty() { expected.push("") }
+  expected.append(warnings)
 
   var printed = List<Text>()
   report.write(read_inventory(sample.lines.join("\n")), line => printed.push(line))

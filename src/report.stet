@@ -3,6 +3,7 @@ import ./inventory { Entry, Inventory }
 import ./rules { Measure }
 import ./splits { Splits }
 import ./unloading { Plan, Row }
+import ./warnings { Warning }
 import ./weighing { Share }
 import ./weight { Total }
 import ./wording { Widths }
@@ -12,6 +13,7 @@ type Report {
   plan: Plan,
   splits: Splits,
   full_weights: List<Total>,
+  warnings: List<Warning>,
   widths: Widths,
 }
   claim rules.are_destinations(@load, @plan.destinations)
@@ -54,6 +56,7 @@ fn Report.write<E>(self, print: fn(Str) fails E) {
 
   say("Whole load: {census(@load)}", print)
   say("Total: {@plan.total.describe()}", print)
+  @write_warnings(print)
 }
 
 // A claim can't name a callback's calls, so every line has to go through this.
@@ -93,6 +96,19 @@ fn Report.row_line(self, row: Row) -> Text {
   @columns("{line_number}", counted_cell(@load, row.share), @describe(row))
 }
 
+fn Report.write_warnings<E>(self, print: fn(Str) fails E) {
+  if @warnings.is_empty() { return }
+
+  say("", print)
+  for warning in @warnings { say(warning_line(@load, warning), print) }
+}
+
+fn warning_line(load: Inventory, warning: Warning) -> Text {
+  entry = load.entries[warning.entry]
+  "Check line {entry.line_number}: {label(entry)} has a gross weight of "
+    + "{weight.text(warning.gross)}, but its recorded parts come to {weight.text(warning.parts)}."
+}
+
 fn Report.new(load: Inventory) -> Report {
   plan = unloading.plan(load)
   var line_width = "line".size, counted_width = "counted".size
@@ -108,6 +124,7 @@ fn Report.new(load: Inventory) -> Report {
     load,
     splits: splits.find(load, plan.destinations),
     plan,
+    warnings: warnings.find(load, full_weights),
     full_weights,
     widths: Widths { line: line_width, counted: counted_width },
   }

@@ -26,6 +26,15 @@ expect_line out 'Total: 1643750 kg'
 expect_line out '  Total: 6250 kg'
 expect_equal "$(grep -c '^ *[0-9]' out)" 1000000 rows
 expect_equal "$(awk '/^  Total:/ { sum += $2 } END { printf "%.2f", sum }' out)" 1643750.00 totals
+expect_equal "$(tail -n 1 out)" 'Total: 1643750 kg' 'last line with no warnings'
+
+# The same inventory, with each gross weight mistyped. They count as recorded, and get warnings.
+sed 's/gross = 200 kg/gross = 20 kg/' large | "$PROGRAM" > out
+expect_line out 'Total: 743750 kg'
+expect_equal "$(grep -c '^Check line' out)" 5000 warnings
+expect_equal "$(tail -n 1 out)" \
+  'Check line 999901: crate C9999 has a gross weight of 20 kg, but its recorded parts come to 123.75 kg.' \
+  'last warning'
 
 # The same inventory, with a bad weight on every seventh line. Just those lines are reported.
 awk 'NR % 7 == 0 { sub(/ kg/, " lb") } { print }' large > damaged
