@@ -29,6 +29,7 @@ type Report {
       rules.of_total(total, measure) == rules.full_weight(@load, at, measure)
     }
   }
+  claim warnings.are_warnings_for(@load, @warnings)
 
 // Passes the report to `print`, a line at a time.
 pub fn write<E>(load: Inventory, print: fn(Str) fails E) {
@@ -97,13 +98,26 @@ fn Report.row_line(self, row: Row) -> Text {
 }
 
 fn Report.write_warnings<E>(self, print: fn(Str) fails E) {
+  claim before say(line, _) {
+    wording.warning_lines(@load).get(say.calls.size) == line.bytes
+  }
+
+  claim if succeeds { say.calls.size == wording.warning_lines(@load).size }
+
   if @warnings.is_empty() { return }
 
   say("", print)
-  for warning in @warnings { say(warning_line(@load, warning), print) }
+  for index, warning in @warnings {
+    invariant say.calls.size == 1 + index
+
+    say(warning_line(@load, warning), print)
+  }
 }
 
 fn warning_line(load: Inventory, warning: Warning) -> Text {
+  proved require warnings.is_accurate(load, warning)
+  claim result == wording.warning(load, warning.entry)
+
   entry = load.entries[warning.entry]
   "Check line {entry.line_number}: {label(entry)} has a gross weight of "
     + "{weight.text(warning.gross)}, but its recorded parts come to {weight.text(warning.parts)}."

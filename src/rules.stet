@@ -63,6 +63,20 @@ pub spec fn contents_weight(load: Inventory, outer: Int, from: Int, measure: Mea
   first + contents_weight(load, outer, from + 1, measure)
 }
 
+// A container's empty weight plus what each thing directly inside it weighs, in known grams.
+pub spec fn recorded_parts(load: Inventory, at: Int) -> Int {
+  (load.entries.get(at)?.own else 0) + contents_weight(load, at, at + 1, :known_grams)
+}
+
+pub spec fn is_too_light(load: Inventory, at: Int) -> Bool {
+  load.entries.get(at)?.gross is some(gross) and gross < recorded_parts(load, at)
+}
+
+// The containers that get a warning, in the file's order.
+pub spec fn warned(load: Inventory) -> [Int] {
+  range_list(0, load.entries.size).filter(at => is_too_light(load, at))
+}
+
 // Whether some container around an entry, at any depth, has a gross weight.
 pub spec fn is_in_gross(load: Inventory, at: Int) -> Bool {
   decreases max(at, 0)

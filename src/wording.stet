@@ -143,7 +143,28 @@ pub spec fn load_total(load: Inventory) -> [u8] {
   )
 }
 
-// Each room's list in turn, then the one for no room, and then the whole load.
+pub spec fn warning(load: Inventory, at: Int) -> [u8] {
+  gross = load.entries.get(at)?.gross else return []
+  "Check line "
+    + line_of(load, at)
+    + ": "
+    + label(load, at)
+    + " has a gross weight of "
+    + spelled(gross)
+    + ", but its recorded parts come to "
+    + spelled(rules.recorded_parts(load, at))
+    + "."
+}
+
+// With no warnings, there's no blank line either.
+pub spec fn warning_lines(load: Inventory) -> [[u8]] {
+  warned = rules.warned(load)
+  if warned.size == 0 { [] } else { [""] + warned.map(at => warning(load, at)) }
+}
+
+// Each room's list in turn, then the one for no room, the whole load, and any warnings.
 pub spec fn report(load: Inventory, widths: Widths) -> [[u8]] {
-  lists(load, widths, load.rooms.size + 1) + ["Whole load: " + census(load), load_total(load)]
+  lists(load, widths, load.rooms.size + 1)
+    + ["Whole load: " + census(load), load_total(load)]
+    + warning_lines(load)
 }
