@@ -96,11 +96,15 @@ The proofs hold for any input, but say nothing of a run that panics or runs out 
   adds its own figure to its own list, or counts there as one missing figure.
 - The lists' totals add up to exactly what the whole load weighs, and so do their counts of missing
   figures.
+- A container gets a warning exactly when its gross weight is less than its recorded parts.
+- With no warnings, the whole load's total is at least all the recorded item weights and empty
+  weights put together (src/understatement.stet).
 
 **The report** (src/wording.stet). It's proved that:
 - Its lines say just what those rules give, in order and with none left out. That covers the rooms,
-  the rows, their indentation, "take from", "holds things for other lists", and the notes under a
-  total.
+  the rows, their indentation, "take from", "holds things for other lists", the notes under a
+  total, and the warnings with their figures.
+- The warnings come after all the lists and totals, and change none of them.
 - The N of `in line N` is the outermost weighed container around the thing, and its weight is counted.
 - A list's total, or the whole load's, says "incomplete" exactly when a figure that it needs is
   missing.
@@ -120,5 +124,7 @@ The proofs hold for any input, but say nothing of a run that panics or runs out 
 The tests compare the whole report with a separate model, on generated inventories that have crates,
 comments, several widths of indentation and several spellings of a room. They compare the reported lines with
 another model, on short inventories of good and bad lines and on every one-byte change to a sample.
-The built program is run on a million lines, with and without mistakes. Indexes, and sums against
-overflow, are checked at run time.
+Which names are one room is tested on every invisible character, on every visible one, and on names
+that mix the differences that FORMAT.md lists with some that it doesn't.
+The built program is run on a million lines, with and without mistakes or warnings. Indexes, and sums
+against overflow, are checked at run time.
