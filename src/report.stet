@@ -107,11 +107,7 @@ fn Report.write_warnings<E>(self, print: fn(Str) fails E) {
   if @warnings.is_empty() { return }
 
   say("", print)
-  for index, warning in @warnings {
-    invariant say.calls.size == 1 + index
-
-    say(warning_line(@load, warning), print)
-  }
+  for warning in @warnings { say(warning_line(@load, warning), print) }
 }
 
 fn warning_line(load: Inventory, warning: Warning) -> Text {

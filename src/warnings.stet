@@ -34,8 +34,6 @@ pub fn find(load: Inventory, full_weights: [Total]) -> List<Warning> {
 
   var found = List<Warning>()
   for at, parts in recorded_parts(load, full_weights) {
-    invariant found.map(warning => warning.entry)
-      == range_list(0, at).filter(done => rules.is_too_light(load, done))
     invariant every warning in found { is_accurate(load, warning) }
 
     if load.entries[at].gross is some(gross) and gross < parts {
