@@ -14,16 +14,23 @@ None.
 7. An inventory that breaks the format gives no lists, and each bad line is reported by its number.
 8. A container gets a warning exactly when its gross weight is less than its recorded parts. Those
    are its empty weight plus what each thing directly inside it weighs. A missing figure adds nothing.
-9. A warning never changes a list or a total.
+9. Without `--split`, a warning never changes a list or a total.
 10. Two names are one room exactly when they differ only in the ways that FORMAT.md lists.
+11. A container is split exactly when `--split` is given, it has a gross weight, it holds things for
+    other lists, it gets no warning, and every weighed container around it is split too.
+12. What a split container and everything inside it count comes to exactly its gross weight.
+13. No counted weight is below zero, and none is guessed.
+14. With `--split` and no warnings, each list's total is at least the recorded item weights and empty
+    weights of the things on it.
+15. A piece's weight as packed is never added to a total.
 
 ## Other rules
 - Rooms are listed in order of first mention, and spelled as they were there. The list of things with
   no room comes last, and is left out if it's empty. Each list keeps the file's order.
 - Cartons may be in cartons, and crates in crates, to any depth.
-- A container is listed like an item. Its empty or gross weight counts on its own list, which is the
-  one for no room if it has none, even if all of its contents have rooms.
-- Where gross weights nest, only the outermost counts. An inner one is only shown.
+- A container is listed like an item. Its empty weight, gross weight or rest counts on its own list,
+  which is the one for no room if it has none, even if all of its contents have rooms.
+- A gross weight inside a weighed container that stays whole is only shown, and doesn't count.
 - A figure that's missing inside a gross weight doesn't make any list's total incomplete.
 - A room's total isn't marked incomplete just because its things are weighed with a container on
   another list. It may be a plain `0 kg`, with a note below.
