@@ -1,7 +1,8 @@
 // Writes the unloading lists for people to read.
+import ./crossings { Crossings }
 import ./inventory { Entry, Inventory }
 import ./rules { Measure }
-import ./splits { Splits }
+import ./surveying { Survey }
 import ./unloading { Plan, Row }
 import ./warnings { Warning }
 import ./weighing { Share }
@@ -10,25 +11,19 @@ import ./wording { Widths }
 
 type Report {
   load: read Inventory,
+  survey: Survey,
   plan: Plan,
-  splits: Splits,
-  full_weights: List<Total>,
+  crossings: Crossings,
   warnings: List<Warning>,
   widths: Widths,
 }
-  claim rules.are_destinations(@load, @plan.destinations)
+  claim identical(@survey.load, @load)
   claim @plan.lists.size == @load.rooms.size + 1
   claim every room, list in @plan.lists { unloading.is_list_for(@load, room, list) }
   claim every measure: Measure {
     rules.of_total(@plan.total, measure) == rules.contents_weight(@load, rules.truck, 0, measure)
   }
-  claim splits.is_splits_of(@load, @splits)
-  claim @full_weights.size == @load.entries.size
-  claim every at, total in @full_weights {
-    every measure: Measure {
-      rules.of_total(total, measure) == rules.full_weight(@load, at, measure)
-    }
-  }
+  claim crossings.are_crossings_of(@load, @crossings)
   claim warnings.are_warnings_for(@load, @warnings)
 
 // Passes the report to `print`, a line at a time.
@@ -120,7 +115,8 @@ fn warning_line(load: Inventory, warning: Warning) -> Text {
 }
 
 fn Report.new(load: Inventory) -> Report {
-  plan = unloading.plan(load)
+  survey = Survey.new(load)
+  plan = unloading.plan(survey)
   var line_width = "line".size, counted_width = "counted".size
   for list in plan.lists {
     for row in list.rows {
@@ -129,13 +125,12 @@ fn Report.new(load: Inventory) -> Report {
     }
   }
 
-  full_weights = weighing.full_weights(load)
   Report {
     load,
-    splits: splits.find(load, plan.destinations),
     plan,
-    warnings: warnings.find(load, full_weights),
-    full_weights,
+    crossings: crossings.find(survey),
+    warnings: warnings.find(survey),
+    survey,
     widths: Widths { line: line_width, counted: counted_width },
   }
 }
@@ -145,13 +140,13 @@ fn Report.caveats(self, list: Size) -> List<Text> {
   claim result.map(line => line.bytes) == wording.caveats(@load, list)
 
   var caveats = List<Text>()
-  if @splits.counted_for_others[list] > 0 {
-    things = @splits.counted_for_others[list].with_noun("thing", "things")
+  if @crossings.counted_for_others[list] > 0 {
+    things = @crossings.counted_for_others[list].with_noun("thing", "things")
     caveats.push("  This includes {things} on other lists, weighed with a container on this one.")
   }
 
-  if @splits.counted_elsewhere[list] > 0 {
-    things = @splits.counted_elsewhere[list].with_noun("thing", "things")
+  if @crossings.counted_elsewhere[list] > 0 {
+    things = @crossings.counted_elsewhere[list].with_noun("thing", "things")
     caveats.push("  This leaves out {things} above, weighed with a container on another list.")
   }
 
@@ -181,14 +176,14 @@ fn Report.describe(self, row: Row) -> Text {
   claim result == wording.what(@load, row.entry)
 
   entry = @load.entries[row.entry]
-  destination = @plan.destinations[row.entry]
+  destination = @survey.destinations[row.entry]
   containers = @load.containers_of(row.entry)
-  depth = containers.count(outer => @plan.destinations[outer] == destination)
+  depth = containers.count(outer => @survey.destinations[outer] == destination)
 
   var notes = List<Text>()
   if @weight_note(row) is some(note) { notes.push(note) }
-  if @splits.is_mixed[row.entry] { notes.push("holds things for other lists") }
-  if entry.container is some(outer) and @plan.destinations[outer] != destination {
+  if @survey.is_mixed[row.entry] { notes.push("holds things for other lists") }
+  if entry.container is some(outer) and @survey.destinations[outer] != destination {
     path = containers.map(at => label(@load.entries[at])).join(" > ")
     notes.push("take from {path} on line {@load.entries[outer].line_number}")
   }
@@ -206,7 +201,7 @@ fn Report.weight_note(self, row: Row) -> Text? {
   is_included = row.share is :included_in(_)
   if entry.kind == :item and (not is_included or entry.own is none) { return none }
 
-  full = @full_weights[row.entry].describe()
+  full = @survey.full_weights[row.entry].describe()
   if entry.kind == :item {
     "weighs {full}"
   } else if entry.gross is not none {

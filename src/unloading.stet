@@ -2,6 +2,7 @@
 import ./conservation
 import ./inventory { Inventory }
 import ./rules { Measure }
+import ./surveying { Survey }
 import ./weighing { Share }
 import ./weight { Total }
 
@@ -16,8 +17,6 @@ pub data UnloadingList { rows: List<Row> = [], total: Total = Total {} }
 pub data Plan {
   // One for each of the inventory's rooms, in the same order, and then one for things with no room.
   lists: List<UnloadingList>,
-  // For each entry, the position of its list.
-  destinations: List<Size>,
   total: Total,
 }
 
@@ -34,14 +33,13 @@ pub spec fn is_list_for(load: Inventory, room: Int, list: UnloadingList) -> Bool
 
 // A gross weight is never divided. It all counts on its container's list, even if some of the
 // contents go on other lists.
-pub fn plan(load: Inventory) -> Plan {
-  claim result.lists.size == load.rooms.size + 1
-  claim rules.are_destinations(load, result.destinations)
+pub fn plan(survey: Survey) -> Plan {
+  claim result.lists.size == survey.load.rooms.size + 1
 
-  claim every room, list in result.lists { is_list_for(load, room, list) }
+  claim every room, list in result.lists { is_list_for(survey.load, room, list) }
 
   // Nothing is left on the truck, or looked for twice.
-  claim every at in 0..load.entries.size {
+  claim every at in 0..survey.load.entries.size {
     result.lists.sum(list => list.rows.count(row => row.entry == at)) == 1
   }
 
@@ -52,10 +50,11 @@ pub fn plan(load: Inventory) -> Plan {
   }
 
   claim every measure: Measure {
-    rules.of_total(result.total, measure) == rules.contents_weight(load, rules.truck, 0, measure)
+    rules.of_total(result.total, measure)
+      == rules.contents_weight(survey.load, rules.truck, 0, measure)
   }
 
-  destinations = find_destinations(load)
+  load = survey.load
   shares = weighing.shares(load)
   var lists = List.filled(load.rooms.size + 1, UnloadingList {}), total = Total {}
   for at, share in shares {
@@ -81,7 +80,7 @@ pub fn plan(load: Inventory) -> Plan {
         == if entry < at { 1 } else { 0 }
     }
 
-    edit list = lists[destinations[at]]
+    edit list = lists[survey.destinations[at]]
     list.rows.push(Row { entry: at, share })
     list.total = list.total.plus(share.total())
     total = total.plus(share.total())
@@ -89,17 +88,5 @@ pub fn plan(load: Inventory) -> Plan {
 
   proof conservation.shares_add_up(load, :known_grams)
   proof conservation.shares_add_up(load, :missing_figures)
-  Plan { lists, destinations, total }
-}
-
-fn find_destinations(load: Inventory) -> List<Size> {
-  claim rules.are_destinations(load, result)
-
-  var destinations = List<Size>()
-  for entry in load.entries {
-    inherited = if entry.container is some(outer) { destinations[outer] } else { load.rooms.size }
-    destinations.push(entry.room else inherited)
-  }
-
-  destinations
+  Plan { lists, total }
 }

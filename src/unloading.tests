@@ -1,8 +1,8 @@
 import ./helpers { read_inventory }
 
-fn list_totals(text: Str) -> List<Total> {
-  plan(read_inventory(text)).lists.map(list => list.total)
-}
+fn plan_for(text: Str) -> Plan { plan(Survey.new(read_inventory(text))) }
+
+fn list_totals(text: Str) -> List<Total> { plan_for(text).lists.map(list => list.total) }
 
 test "a weighed crate counts once, on its own list, wherever its contents go" {
   text = """
@@ -11,7 +11,7 @@ test "a weighed crate counts once, on its own list, wherever its contents go" {
       item c | room = Study
     """
   expect list_totals(text) == [Total { grams: 40_000 }, Total {}, Total {}]
-  expect plan(read_inventory(text)).total == Total { grams: 40_000 }
+  expect plan_for(text).total == Total { grams: 40_000 }
 }
 
 test "the parts of a crate that wasn't weighed count where they go" {
@@ -21,5 +21,5 @@ test "the parts of a crate that wasn't weighed count where they go" {
       item c | room = Study
     """
   expect list_totals(text) == [Total { grams: 3000 }, Total { missing: 1 }, Total { grams: 5000 }]
-  expect plan(read_inventory(text)).total == Total { grams: 8000, missing: 1 }
+  expect plan_for(text).total == Total { grams: 8000, missing: 1 }
 }

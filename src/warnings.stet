@@ -1,7 +1,8 @@
 // Finds the gross weights that are too light to be right, as when 395 kg is mistyped as 39.5 kg.
 import ./inventory { Inventory }
 import ./rules
-import ./weight { Grams, Total }
+import ./surveying { Survey }
+import ./weight { Grams }
 
 // A container whose gross weight is less than its recorded parts.
 pub data Warning {
@@ -22,45 +23,18 @@ pub spec fn are_warnings_for(load: Inventory, found: [Warning]) -> Bool {
     and every warning in found { is_accurate(load, warning) }
 }
 
-spec fn are_full_weights(load: Inventory, weights: [Total]) -> Bool {
-  weights.size == load.entries.size
-    and every at, total in weights { total.grams == rules.full_weight(load, at, :known_grams) }
-}
-
-// Returns the warnings in the file's order, given what each entry weighs with all that's in it.
-pub fn find(load: Inventory, full_weights: [Total]) -> List<Warning> {
-  proved require are_full_weights(load, full_weights)
-  claim are_warnings_for(load, result)
+// Returns the warnings in the file's order.
+pub fn find(survey: Survey) -> List<Warning> {
+  claim are_warnings_for(survey.load, result)
 
   var found = List<Warning>()
-  for at, parts in recorded_parts(load, full_weights) {
-    invariant every warning in found { is_accurate(load, warning) }
+  for at, parts in survey.recorded_parts {
+    invariant every warning in found { is_accurate(survey.load, warning) }
 
-    if load.entries[at].gross is some(gross) and gross < parts {
+    if survey.load.entries[at].gross is some(gross) and gross < parts {
       found.push(Warning { entry: at, gross, parts })
     }
   }
 
   found
-}
-
-// Returns each entry's own weight plus what's directly in it, in grams. A missing figure adds
-// nothing.
-fn recorded_parts(load: Inventory, full_weights: [Total]) -> List<i128> {
-  proved require are_full_weights(load, full_weights)
-  claim result.size == load.entries.size
-  claim every at, parts in result { parts == rules.recorded_parts(load, at) }
-
-  var parts = load.entries.map(entry => Total.of(entry.own).grams)
-  for at, entry in reverse load.entries {
-    invariant every each, grams in parts {
-      grams
-        == (load.entries[each].own else 0)
-          + rules.contents_weight(load, each, max(at, each + 1), :known_grams)
-    }
-
-    if entry.container is some(outer) { parts[outer] += full_weights[at].grams }
-  }
-
-  parts
 }

@@ -1,40 +1,7 @@
-// Works out what things weigh.
+// Works out what each entry adds to its list's total.
 import ./inventory { Inventory }
-import ./rules { Measure }
+import ./rules
 import ./weight { Grams, Total }
-
-// Returns what each entry weighs with everything that's in it.
-pub fn full_weights(load: Inventory) -> List<Total> {
-  claim result.size == load.entries.size
-  claim every at, total in result {
-    every measure: Measure {
-      rules.of_total(total, measure) == rules.full_weight(load, at, measure)
-    }
-  }
-
-  var weights = load.entries.map(entry => Total.of(entry.gross else entry.own))
-
-  // Contents come after their container, so going backward finishes them first.
-  for at, entry in reverse load.entries {
-    invariant every each, total in weights {
-      every measure: Measure {
-        rules.of_total(total, measure)
-          == if load.entries[each].gross is none {
-            rules.of_figure(load.entries[each].own, measure)
-              + rules.contents_weight(load, each, max(at, each + 1), measure)
-          } else {
-            rules.of_figure(load.entries[each].gross, measure)
-          }
-      }
-    }
-
-    if entry.container is some(outer) and load.entries[outer].gross is none {
-      weights[outer] = weights[outer].plus(weights[at])
-    }
-  }
-
-  weights
-}
 
 // How an entry's weight enters the totals.
 pub type Share =

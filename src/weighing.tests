@@ -1,6 +1,7 @@
 import ./helpers { read_inventory }
+import ./surveying { Survey }
 
-fn first_weight(text: Str) -> Total { full_weights(read_inventory(text))[0] }
+fn first_weight(text: Str) -> Total { Survey.new(read_inventory(text)).full_weights[0] }
 
 test "a gross weight stands alone, whatever is inside" {
   contents = each("", " item a", " item a | weight = 3 kg", " carton B | gross = 50 kg")
