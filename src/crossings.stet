@@ -2,23 +2,23 @@
 import ./inventory { Inventory }
 import ./rules
 import ./surveying { Survey }
-import ./weighing
+import ./weighing { Mode }
 
 pub data Crossings {
-  // For each list, how many of its things are in a gross weight that counts on another list.
+  // For each list, how many of its things say "in line N" with N on another list.
   counted_elsewhere: List<Int>,
-  // For each list, how many things on other lists are in a gross weight that counts on this one.
+  // For each list, how many things on other lists say "in line N" with N on this one.
   counted_for_others: List<Int>,
 }
 
-pub fn find(survey: Survey) -> Crossings {
+pub fn find(survey: Survey, mode: Mode) -> Crossings {
   claim are_crossings_of(survey.load, result)
 
   load = survey.load
   destinations = survey.destinations
   var counted_elsewhere = List.filled(load.rooms.size + 1, 0)
   var counted_for_others = List.filled(load.rooms.size + 1, 0)
-  for at, share in weighing.shares(load) {
+  for at, share in weighing.shares(survey, mode) {
     invariant every list, count in counted_elsewhere {
       count == range_list(0, at).count(
         done => rules.destination(load, done) == list and rules.counted_on(load, done) != list

@@ -1,13 +1,15 @@
-// unload [FILE]
+// unload [--split] [FILE]
 import cli
 import io
 import ./inventory { Inventory }
 import ./reader { Reader }
 import ./report
+import ./weighing { Mode }
 
 // Prints an unloading list for each room, from a nested moving inventory.
 data Options {
   file: cli.FileOrDash?,  // the inventory, or standard input if it's - or left out
+  split: Bool,  // count a weighed container's contents in their own rooms
 }
 
 Options is cli.Cli { file as "FILE" }
@@ -20,7 +22,7 @@ fn read_inventory(path: Path?) -> Inventory {
 
 fn main() -> u8 {
   // An inventory that breaks the format gives no lists, and any other gives its own.
-  claim before report.write(listed, _) {
+  claim before report.write(listed, _, _) {
     last Reader.finish returned accepted and identical(accepted, listed)
   }
 
@@ -41,7 +43,8 @@ fn main() -> u8 {
     }
   }
 
-  io.with_stdout(add => report.write(load, line => add("{line}\n"))) catch e {
+  mode: Mode = if options.split { :split } else { :whole }
+  io.with_stdout(add => report.write(load, mode, line => add("{line}\n"))) catch e {
     return io.report(101, "unload: the output is incomplete: {e}")
   }
 

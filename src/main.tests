@@ -79,14 +79,32 @@ test "a warning comes last on standard output, and the exit code is 0" with scen
   })
 }
 
+test "--split comes before or after the file" with scenarios {
+  move = "crate LV1 | gross = 400 kg\n  item Piano | room = Lounge | weight = 210 kg\n"
+  command = each("--split move.txt", "move.txt --split", "--split", "--split -", "- --split")
+  with_tool(() => {
+    write_file("move.txt", move)
+    lines = run_command(command, input: move).stdout.lines()
+    expect lines.filter(line => line.contains("Total"))
+      == ["  Total: 210 kg", "  Total: 190 kg", "Total: 400 kg"]
+  })
+}
+
+test "--help explains --split" with scenarios {
+  with_tool(() => {
+    expect run_command("--help").stdout.contains("--split  count a weighed container's contents")
+  })
+}
+
 test "violations are reported, and no list is printed" with scenarios {
   stderr = """
     unload: line 2: an item can't be inside the item on line 1
     unload: line 4: the crate has no name
 
     """
+  command = each("", "--split")
   with_tool(() => {
-    expect run_command("", input: "{lamp}  item Bulb\n\ncrate\n")
+    expect run_command(command, input: "{lamp}  item Bulb\n\ncrate\n")
       == CommandResult { exit_code: 1, stderr }
   })
 }

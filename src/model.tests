@@ -173,7 +173,7 @@ test "the report agrees with the model" (steps: List<Step>) {
   expected.append(warnings)
 
   var printed = List<Text>()
-  report.write(read_inventory(sample.lines.join("\n")), line => printed.push(line))
+  report.write(read_inventory(sample.lines.join("\n")), :whole, line => printed.push(line))
   expect printed == expected
   expect rows.sum(row => row.grams) == grams
 }

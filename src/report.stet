@@ -5,7 +5,7 @@ import ./rules { Measure }
 import ./surveying { Survey }
 import ./unloading { Plan, Row }
 import ./warnings { Warning }
-import ./weighing { Share }
+import ./weighing { Mode, Share }
 import ./weight { Total }
 import ./wording { Widths }
 
@@ -27,11 +27,11 @@ type Report {
   claim warnings.are_warnings_for(@load, @warnings)
 
 // Passes the report to `print`, a line at a time.
-pub fn write<E>(load: Inventory, print: fn(Str) fails E) {
+pub fn write<E>(load: Inventory, mode: Mode, print: fn(Str) fails E) {
   claim before Report.write(report, _) { identical(report.load, load) }
   claim if succeeds { Report.write.calls.size == 1 and Report.write returned _ }
 
-  Report.new(load).write(print)
+  Report.new(load, mode).write(print)
 }
 
 fn Report.write<E>(self, print: fn(Str) fails E) {
@@ -114,9 +114,9 @@ fn warning_line(load: Inventory, warning: Warning) -> Text {
     + "{weight.text(warning.gross)}, but its recorded parts come to {weight.text(warning.parts)}."
 }
 
-fn Report.new(load: Inventory) -> Report {
+fn Report.new(load: Inventory, mode: Mode) -> Report {
   survey = Survey.new(load)
-  plan = unloading.plan(survey)
+  plan = unloading.plan(survey, mode)
   var line_width = "line".size, counted_width = "counted".size
   for list in plan.lists {
     for row in list.rows {
@@ -128,7 +128,7 @@ fn Report.new(load: Inventory) -> Report {
   Report {
     load,
     plan,
-    crossings: crossings.find(survey),
+    crossings: crossings.find(survey, mode),
     warnings: warnings.find(survey),
     survey,
     widths: Widths { line: line_width, counted: counted_width },
@@ -164,7 +164,7 @@ fn counted_cell(load: Inventory, share: Share) -> Text {
   }
 
   match share {
-    :counted(grams) => weight.text(grams)
+    :counted(grams) | :rest(grams) => weight.text(grams)
     :missing => "missing"
     :included_in(weighed) => "in line {load.entries[weighed].line_number}"
   }
@@ -204,6 +204,8 @@ fn Report.weight_note(self, row: Row) -> Text? {
   full = @survey.full_weights[row.entry].describe()
   if entry.kind == :item {
     "weighs {full}"
+  } else if row.share is :rest(_) {
+    "rest of gross weight {full}"
   } else if entry.gross is not none {
     if is_included { "gross weight {full}" } else { "gross weight" }
   } else {

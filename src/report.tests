@@ -1,8 +1,8 @@
 import ./helpers { read_inventory }
 
-fn report_on(text: Str) -> Text {
+fn report_on(text: Str, mode: Mode = :whole) -> Text {
   var lines = List<Text>()
-  write(read_inventory(text), line => lines.push(line))
+  write(read_inventory(text), mode, line => lines.push(line))
   lines.join("\n")
 }
 

@@ -40,6 +40,11 @@ pub fn Survey.new(load: Inventory) -> Survey {
   }
 }
 
+// Whether an entry gets a warning.
+pub fn Survey.is_too_light(self, at: Size) -> Bool {
+  @load.entries[at].gross is some(gross) and gross < @recorded_parts[at]
+}
+
 fn find_destinations(load: Inventory) -> List<Size> {
   claim rules.are_destinations(load, result)
 

@@ -3,7 +3,7 @@ import ./conservation
 import ./inventory { Inventory }
 import ./rules { Measure }
 import ./surveying { Survey }
-import ./weighing { Share }
+import ./weighing { Mode, Share }
 import ./weight { Total }
 
 pub data Row {
@@ -31,9 +31,7 @@ pub spec fn is_list_for(load: Inventory, room: Int, list: UnloadingList) -> Bool
     }
 }
 
-// A gross weight is never divided. It all counts on its container's list, even if some of the
-// contents go on other lists.
-pub fn plan(survey: Survey) -> Plan {
+pub fn plan(survey: Survey, mode: Mode) -> Plan {
   claim result.lists.size == survey.load.rooms.size + 1
 
   claim every room, list in result.lists { is_list_for(survey.load, room, list) }
@@ -55,7 +53,7 @@ pub fn plan(survey: Survey) -> Plan {
   }
 
   load = survey.load
-  shares = weighing.shares(load)
+  shares = weighing.shares(survey, mode)
   var lists = List.filled(load.rooms.size + 1, UnloadingList {}), total = Total {}
   for at, share in shares {
     invariant every measure: Measure {

@@ -1,6 +1,6 @@
 import ./helpers { read_inventory }
 
-fn plan_for(text: Str) -> Plan { plan(Survey.new(read_inventory(text))) }
+fn plan_for(text: Str) -> Plan { plan(Survey.new(read_inventory(text)), :whole) }
 
 fn list_totals(text: Str) -> List<Total> { plan_for(text).lists.map(list => list.total) }
 

@@ -1,17 +1,22 @@
 // Works out what each entry adds to its list's total.
 import ./inventory { Inventory }
 import ./rules
+import ./surveying { Survey }
 import ./weight { Grams, Total }
+
+// Whether a weighed container that holds things for other lists counts whole, or may be split.
+pub type Mode = whole | split
 
 // How an entry's weight enters the totals.
 pub type Share =
   | counted(Grams)  // Its gross weight if it has one, or else its own.
+  | rest(Grams)     // It's split, and this is its gross weight less what its contents weigh.
   | missing
-  | included_in(Size)  // The outermost container around it that has a gross weight.
+  | included_in(Size)  // The container whose gross weight, or whose rest, includes it.
 
 pub fn Share.total(self) -> Total {
   match self {
-    :counted(grams) => Total { grams }
+    :counted(grams) | :rest(grams) => Total { grams }
     :missing => Total { missing: 1 }
     :included_in(_) => Total {}
   }
@@ -21,6 +26,7 @@ pub spec fn is_share_of(load: Inventory, at: Int, share: Share) -> Bool {
   entry = load.entries.get(at) else return false
   match share {
     :counted(grams) => not rules.is_in_gross(load, at) and (entry.gross else entry.own) == grams
+    :rest(_) => false
     :missing => not rules.is_in_gross(load, at) and entry.gross is none and entry.own is none
     :included_in(weighed) => rules.is_in_gross(load, at)
       and weighed == rules.counted_as(load, at)
@@ -28,34 +34,53 @@ pub spec fn is_share_of(load: Inventory, at: Int, share: Share) -> Bool {
   }
 }
 
+// The weighed container, if any, that decides how something inside it is counted.
+type Cover =
+  | unweighed
+  | whole(Size)  // The outermost one that stays whole.
+  | split(Size)  // The nearest one, if they're all split.
+
 // Divides the load's weight among its entries.
-pub fn shares(load: Inventory) -> List<Share> {
-  claim result.size == load.entries.size
-  claim every at, share in result { is_share_of(load, at, share) }
+pub fn shares(survey: Survey, mode: Mode) -> List<Share> {
+  claim result.size == survey.load.entries.size
+  claim every at, share in result { is_share_of(survey.load, at, share) }
 
   // Whoever follows "in line N" finds a weight that's counted there.
   claim every share in result {
-    if share is :included_in(weighed) { result.get(weighed) is some(:counted(_)) }
+    if share is :included_in(weighed) { result.get(weighed) is some(:counted(_) | :rest(_)) }
   }
 
-  var found = List<Share>()
-  for entry in load.entries {
-    var share: Share = if (entry.gross else entry.own) is some(grams) {
-      :counted(grams)
-    } else {
-      :missing
-    }
-
-    if entry.container is some(outer) {
-      if found[outer] is :included_in(weighed) {
-        share = :included_in(weighed)
-      } else if load.entries[outer].gross is not none {
-        share = :included_in(outer)
+  // For each entry, `covers` has the cover of what's directly in it.
+  var found = List<Share>(), covers = List<Cover>()
+  for at, entry in survey.load.entries {
+    cover: Cover = if entry.container is some(outer) { covers[outer] } else { :unweighed }
+    share: Share = match (cover, entry.gross else entry.own) {
+      (:whole(weighed), _) | (:split(weighed), none) => :included_in(weighed)
+      (:unweighed, none) => :missing
+      (_, some(grams)) => if rest_of(survey, mode, at) is some(rest) {
+        :rest(rest)
+      } else {
+        :counted(grams)
       }
     }
 
     found.push(share)
+    covers.push(match share {
+      :rest(_) => :split(at)
+      :counted(_) if entry.gross is not none => :whole(at)
+      else => cover
+    })
   }
 
   found
+}
+
+// Returns what a container counts if it's split, or none if it can't be, whatever it's in.
+fn rest_of(survey: Survey, mode: Mode, at: Size) -> Grams? {
+  entry = survey.load.entries[at]
+  gross = try entry.gross
+  if mode == :whole or not survey.is_mixed[at] or survey.is_too_light(at) { return none }
+
+  contents = survey.recorded_parts[at] - (entry.own else 0)
+  Int(gross - contents)
 }
