@@ -2,7 +2,7 @@
 // README.md. The model works on a tree, by recursion, and calls none of the program's code.
 import ./helpers { read_inventory }
 import ./report
-import ./samples { Kind, Packed, Sample, Spelling, Step, kilograms }
+import ./samples { Details, Figure, Kind, Packed, Sample, Spelling, Step, kilograms }
 
 // Returns the known grams, and how many figures are missing.
 fn weigh(things: [Packed]) -> (Int, Int) {
@@ -27,7 +27,7 @@ fn total_text(grams: Int, missing: Int) -> Text {
 }
 
 // A container around the thing that's being listed.
-data Outer { line_number: Int, label: Text, room: Int?, is_weighed: Bool }
+data Outer { line_number: Int, label: Text, room: Int?, is_weighed: Bool, is_split: Bool }
 
 // What the report should say of one thing.
 data Expected {
@@ -49,13 +49,16 @@ fn holds_another_room(thing: Packed, room: Int?) -> Bool {
   )
 }
 
-fn weight_note(thing: Packed, is_included: Bool) -> Text? {
+fn recorded_parts(thing: Packed) -> Int { (thing.details.own else 0) + weigh(thing.contents).0 }
+
+fn weight_note(thing: Packed, is_included: Bool, is_split: Bool) -> Text? {
   (grams, missing) = weigh([thing])
   full = total_text(grams, missing)
   match (thing.kind, thing.details.gross, is_included) {
     (:item, _, true) if missing == 0 => "weighs {full}"
     (:item, _, _) => none
     (_, some(_), true) => "gross weight {full}"
+    (_, some(_), false) if is_split => "rest of gross weight {full}"
     (_, some(_), false) => "gross weight"
     (_, none, true) => "with contents {full}"
     (_, none, false) => "empty weight; with contents {full}"
@@ -63,15 +66,24 @@ fn weight_note(thing: Packed, is_included: Bool) -> Text? {
 }
 
 // `around` has the containers that these things are in, outermost first.
-fn walk(things: [Packed], edit around: List<Outer>, edit rows: List<Expected>) {
+fn walk(things: [Packed], splits: Bool, edit around: List<Outer>, edit rows: List<Expected>) {
   for thing in things {
     label = "{thing.kind.name} {thing.details.name.shown}"
     room = thing.details.room?.room else around.last()?.room
-    figure = thing.details.gross else thing.details.own
-    weighed = around.first_where(outer => outer.is_weighed)
+    is_split = splits
+      and thing.details.gross is some(gross)
+      and gross >= recorded_parts(thing)
+      and holds_another_room(thing, room)
+      and around.all(outer => outer.is_split or not outer.is_weighed)
+
+    taken_off = if is_split { weigh(thing.contents).0 } else { 0 }
+    figure = (thing.details.gross else thing.details.own).map(grams => grams - taken_off)
+    whole = around.first_where(outer => outer.is_weighed and not outer.is_split)
+    nearest_split = around.last_where(outer => outer.is_split)
+    weighed = if figure is none { whole else nearest_split } else { whole }
 
     var notes = List<Text>()
-    if weight_note(thing, weighed is not none) is some(note) { notes.push(note) }
+    if weight_note(thing, weighed is not none, is_split) is some(note) { notes.push(note) }
     if holds_another_room(thing, room) { notes.push("holds things for other lists") }
     if around.last() is some(holder) and holder.room != room {
       path = around.map(outer => outer.label).join(" > ")
@@ -96,8 +108,8 @@ fn walk(things: [Packed], edit around: List<Outer>, edit rows: List<Expected>) {
     })
 
     is_weighed = thing.details.gross is not none
-    around.push(Outer { line_number: thing.line_number, label, room, is_weighed })
-    walk(thing.contents, edit around, edit rows)
+    around.push(Outer { line_number: thing.line_number, label, room, is_weighed, is_split })
+    walk(thing.contents, splits, edit around, edit rows)
     _ = around.pop()
   }
 }
@@ -136,7 +148,7 @@ fn add_list(heading: Str, room: Int?, all: [Expected], edit lines: List<Text>) {
 fn warnings_on(things: [Packed]) -> List<Text> {
   var lines = List<Text>()
   for thing in things {
-    parts = (thing.details.own else 0) + weigh(thing.contents).0
+    parts = recorded_parts(thing)
     if thing.details.gross is some(gross) and gross < parts {
       lines.push(
         "Check line {thing.line_number}: {thing.kind.name} {thing.details.name.shown} has a gross "
@@ -150,10 +162,10 @@ fn warnings_on(things: [Packed]) -> List<Text> {
   lines
 }
 
-test "the report agrees with the model" (steps: List<Step>) {
+fn expect_agreement(steps: [Step], splits: Bool) {
   sample = Sample.new(steps)
   var rows = List<Expected>(), around = List<Outer>()
-  walk(sample.things, edit around, edit rows)
+  walk(sample.things, splits, edit around, edit rows)
 
   var expected = List<Text>(), mentioned = List<Int>()
   for row in rows {
@@ -173,7 +185,40 @@ test "the report agrees with the model" (steps: List<Step>) {
   expected.append(warnings)
 
   var printed = List<Text>()
-  report.write(read_inventory(sample.lines.join("\n")), :whole, line => printed.push(line))
+  report.write(
+    read_inventory(sample.lines.join("\n")),
+    if splits { :split } else { :whole },
+    line => printed.push(line),
+  )
   expect printed == expected
   expect rows.sum(row => row.grams) == grams
+}
+
+test "the report agrees with the model" (steps: List<Step>) { expect_agreement(steps, false) }
+
+test "the report agrees with the model, with --split" (steps: List<Step>) {
+  expect_agreement(steps, true)
+}
+
+// Each way to fill in a line from these figures, with one of two rooms or none.
+fn choices(owns: [Figure?], grosses: [Figure?]) -> List<Details> {
+  rooms: List<Spelling?> = [none, :attic, :hall]
+  rooms.flat_map(
+    room => owns.flat_map(own => grosses.map(gross => Details.plain(room, own, gross)))
+  )
+}
+
+// Generated weights seldom tie, or fit inside each other at several depths. These do both.
+test "every small nest of three containers and an item agrees with the model, with --split" {
+  outer = Details.plain(:attic, each(none, some(1)), each(none, some(2), some(4)))
+  for middle in choices([none, 1], [none, 2, 3]) {
+    for inner in choices([none, 1], [none, 1]) {
+      for item in choices([none, 0, 1], [none]) {
+        expect_agreement(
+          [:open_crate(outer), :open_crate(middle), :open_carton(inner), :add_item(item)],
+          true,
+        )
+      }
+    }
+  }
 }

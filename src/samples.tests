@@ -43,6 +43,11 @@ pub data Details {
   layout: Layout,
 }
 
+pub fn Details.plain(room: Spelling?, own: Figure?, gross: Figure?) -> Details {
+  layout = Layout { before: none, contents_indent: 2, is_tight: false, is_reversed: false }
+  Details { name: :plain, room, own, gross, layout }
+}
+
 // How a thing is written, which shouldn't change what it means.
 data Layout { before: Filler?, contents_indent: Width, is_tight: Bool, is_reversed: Bool }
 
