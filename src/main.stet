@@ -9,7 +9,7 @@ import ./weighing { Mode }
 // Prints an unloading list for each room, from a nested moving inventory.
 data Options {
   file: cli.FileOrDash?,  // the inventory, or standard input if it's - or left out
-  split: Bool,            // count a weighed container's contents in their own rooms
+  split: Bool,  // count a weighed container's contents in their own rooms, and the pieces to carry
 }
 
 Options is cli.Cli { file as "FILE" }

@@ -40,7 +40,10 @@ data Expected {
   counted: Text,
   grams: Int,
   what: Text,
+  piece: Piece?,
 }
+
+data Piece { name: Text, grams: Int, is_incomplete: Bool }
 
 fn holds_another_room(thing: Packed, room: Int?) -> Bool {
   thing.contents.any(
@@ -63,6 +66,11 @@ fn weight_note(thing: Packed, is_included: Bool, is_split: Bool) -> Text? {
     (_, none, true) => "with contents {full}"
     (_, none, false) => "empty weight; with contents {full}"
   }
+}
+
+fn as_packed(thing: Packed, label: Str) -> Piece {
+  (grams, missing) = weigh([thing])
+  Piece { name: "{label} on line {thing.line_number}", grams, is_incomplete: missing > 0 }
 }
 
 // `around` has the containers that these things are in, outermost first.
@@ -90,6 +98,7 @@ fn walk(things: [Packed], splits: Bool, edit around: List<Outer>, edit rows: Lis
       notes.push("take from {path} on line {holder.line_number}")
     }
 
+    is_piece = around.last() is not some(holder) or holder.room != room
     rows.push(Expected {
       line_number: thing.line_number,
       kind: thing.kind,
@@ -105,6 +114,7 @@ fn walk(things: [Packed], splits: Bool, edit around: List<Outer>, edit rows: Lis
       what: "  ".repeat(around.count(outer => outer.room == room))
         + label
         + (if notes.is_empty() { "" } else { "  [{notes.join("; ")}]" }),
+      piece: if is_piece { as_packed(thing, label) } else { none },
     })
 
     is_weighed = thing.details.gross is not none
@@ -114,7 +124,20 @@ fn walk(things: [Packed], splits: Bool, edit around: List<Outer>, edit rows: Lis
   }
 }
 
-fn add_list(heading: Str, room: Int?, all: [Expected], edit lines: List<Text>) {
+fn add_pieces(pieces: [Piece], edit lines: List<Text>) {
+  incomplete = pieces.count(piece => piece.is_incomplete)
+  ending = if incomplete == 0 { "" } else { ", {incomplete} not fully weighed" }
+  lines.push("  To carry: {counted_noun(pieces.size, "piece")}{ending}")
+
+  heaviest = pieces.first_where(
+    piece => piece.grams > 0 and pieces.all(other => other.grams <= piece.grams)
+  ) else return
+
+  figure = (if heaviest.is_incomplete { "at least " } else { "" }) + kilograms(heaviest.grams)
+  lines.push("  Heaviest known: {heaviest.name}, {figure} as packed")
+}
+
+fn add_list(heading: Str, room: Int?, all: [Expected], splits: Bool, edit lines: List<Text>) {
   rows = all.filter(row => row.room == room)
   if rows.is_empty() { return }
 
@@ -142,6 +165,7 @@ fn add_list(heading: Str, room: Int?, all: [Expected], edit lines: List<Text>) {
     lines.push("  This leaves out {things} above, weighed with a container on another list.")
   }
 
+  if splits { add_pieces(rows.filter_map(row => row.piece), edit lines) }
   lines.push("")
 }
 
@@ -172,10 +196,10 @@ fn expect_agreement(steps: [Step], splits: Bool) {
     spelling = row.spelling else continue
     if mentioned.has(spelling.room) { continue }
     mentioned.push(spelling.room)
-    add_list("Room: {spelling.shown}", spelling.room, rows, edit expected)
+    add_list("Room: {spelling.shown}", spelling.room, rows, splits, edit expected)
   }
 
-  add_list("No room", none, rows, edit expected)
+  add_list("No room", none, rows, splits, edit expected)
   census = Kind.all.map(kind => counted_noun(rows.count(row => row.kind == kind), kind.name))
   expected.push("Whole load: {census.join(", ")}")
   (grams, missing) = weigh(sample.things)

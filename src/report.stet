@@ -1,6 +1,7 @@
 // Writes the unloading lists for people to read.
 import ./crossings { Crossings }
 import ./inventory { Entry, Inventory }
+import ./pieces
 import ./rules { Measure }
 import ./surveying { Survey }
 import ./unloading { Plan, Row }
@@ -11,6 +12,7 @@ import ./wording { Widths }
 
 type Report {
   load: read Inventory,
+  mode: Mode,
   survey: Survey,
   plan: Plan,
   crossings: Crossings,
@@ -81,6 +83,7 @@ fn Report.write_list<E>(self, at: Size, print: fn(Str) fails E) {
 
   say("  Total: {list.total.describe()}", print)
   for caveat in @caveats(at) { say(caveat, print) }
+  for line in @piece_lines(at) { say(line, print) }
   say("", print)
 }
 
@@ -127,6 +130,7 @@ fn Report.new(load: Inventory, mode: Mode) -> Report {
 
   Report {
     load,
+    mode,
     plan,
     crossings: crossings.find(survey, mode),
     warnings: warnings.find(survey),
@@ -151,6 +155,28 @@ fn Report.caveats(self, list: Size) -> List<Text> {
   }
 
   caveats
+}
+
+// Says what there is to carry to a list's room, which only --split shows.
+fn Report.piece_lines(self, list: Size) -> List<Text> {
+  if @mode == :whole { return [] }
+
+  found = pieces.find(@survey, @plan.lists[list].rows)
+  var to_carry = "  To carry: {found.count.with_noun("piece", "pieces")}"
+  if found.not_fully_weighed > 0 {
+    to_carry += ", {found.not_fully_weighed.with_commas()} not fully weighed"
+  }
+
+  heaviest = found.heaviest else return [to_carry]
+  [to_carry, @heaviest_line(heaviest)]
+}
+
+fn Report.heaviest_line(self, at: Size) -> Text {
+  entry = @load.entries[at]
+  packed = @survey.full_weights[at]
+  at_least = if packed.missing > 0 { "at least " } else { "" }
+  "  Heaviest known: {label(entry)} on line {entry.line_number}, "
+    + "{at_least}{weight.text(packed.grams)} as packed"
 }
 
 fn Report.columns(self, line: Str, counted: Str, what: Str) -> Text {

@@ -291,3 +291,25 @@ test "recorded parts may come to more than the largest figure" {
     == "Check line 1: crate A has a gross weight of {most}, "
       + "but its recorded parts come to 18446744073709551.614 kg."
 }
+
+fn piece_lines_on(text: Str) -> List<Text> {
+  report_on(text, :split)
+    .lines()
+    .filter(line => line.contains("To carry") or line.contains("Heaviest"))
+    .map(line => "{line}")
+}
+
+test "a tie for the heaviest piece goes to the first, whether or not it's fully weighed" {
+  chair = "item Chair | weight = 5 kg\n"
+  box = "carton Box\n item Vase | weight = 5 kg\n"
+  to_carry = "  To carry: 2 pieces, 1 not fully weighed"
+  expect piece_lines_on(chair + box)
+    == [to_carry, "  Heaviest known: item Chair on line 1, 5 kg as packed"]
+  expect piece_lines_on(box + chair)
+    == [to_carry, "  Heaviest known: carton Box on line 1, at least 5 kg as packed"]
+}
+
+test "counts of pieces have commas, and a piece that weighs 0 kg is never the heaviest" {
+  text = "item Balloon | weight = 0 kg\n".repeat(100) + "item Chair\n".repeat(1100)
+  expect piece_lines_on(text) == ["  To carry: 1,200 pieces, 1,100 not fully weighed"]
+}
