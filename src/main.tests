@@ -90,6 +90,64 @@ test "--split comes before or after the file" with scenarios {
   })
 }
 
+test "--split gives the README's example its rooms' own weights, and its pieces" with scenarios {
+  move = """
+    # A small move
+    crate C1 | room = Kitchen | gross = 42.5 kg
+      carton Pans | empty = 0.4 kg
+        item Skillet | weight = 2.1 kg
+      item Lamp | room = Study | weight = 2 kg
+    carton Books | room = Study | empty = 0.5 kg
+      item Atlas | weight = 3 kg
+      item Diary
+    item Bicycle | weight = 11 kg
+
+    """
+  stdout = """
+    Room: Kitchen
+      line  counted  what
+         2    38 kg  crate C1  [rest of gross weight 42.5 kg; holds things for other lists]
+         3   0.4 kg    carton Pans  [empty weight; with contents 2.5 kg]
+         4   2.1 kg      item Skillet
+      Total: 40.5 kg
+      To carry: 1 piece
+      Heaviest known: crate C1 on line 2, 42.5 kg as packed
+
+    Room: Study
+      line  counted  what
+         5     2 kg  item Lamp  [take from crate C1 on line 2]
+         6   0.5 kg  carton Books  [empty weight; with contents at least 3.5 kg (incomplete: 1 weight missing)]
+         7     3 kg    item Atlas
+         8  missing    item Diary
+      Total: at least 5.5 kg (incomplete: 1 weight missing)
+      To carry: 2 pieces, 1 not fully weighed
+      Heaviest known: carton Books on line 6, at least 3.5 kg as packed
+
+    No room
+      line  counted  what
+         9    11 kg  item Bicycle
+      Total: 11 kg
+      To carry: 1 piece
+      Heaviest known: item Bicycle on line 9, 11 kg as packed
+
+    Whole load: 5 items, 2 cartons, 1 crate
+    Total: at least 57 kg (incomplete: 1 weight missing)
+
+    """
+  with_tool(() => {
+    write_file("move.txt", move)
+    expect run_command("move.txt --split") == CommandResult { stdout }
+  })
+}
+
+test "a bad weight in a weighed crate is a violation with --split too" with scenarios {
+  move = "crate A | gross = 20 kg\n  item Lamp | room = Den | weight = 2 lb\n"
+  with_tool(() => {
+    ran = run_command("--split", input: move)
+    expect ran.exit_code == 1 and ran.stdout == "" and ran.stderr.starts_with("unload: line 2: ")
+  })
+}
+
 test "--help explains --split" with scenarios {
   with_tool(() => {
     expect run_command("--help").stdout.contains("--split  count a weighed container's contents")

@@ -28,6 +28,17 @@ expect_equal "$(grep -c '^ *[0-9]' out)" 1000000 rows
 expect_equal "$(awk '/^  Total:/ { sum += $2 } END { printf "%.2f", sum }' out)" 1643750.00 totals
 expect_equal "$(tail -n 1 out)" 'Total: 1643750 kg' 'last line with no warnings'
 
+# With --split, the hall has all of its 10,000 items' weight, and the load weighs the same.
+"$PROGRAM" --split large > out
+expect_line out '  Total: 12500 kg'
+expect_line out '  To carry: 10,000 pieces'
+expect_line out '  Heaviest known: item I0 on line 2, 1.25 kg as packed'
+expect_equal "$(grep -c ' 76.25 kg  crate .*rest of gross weight 200 kg' out)" 5000 'split crates'
+expect_equal "$(grep -c '^ *[0-9]' out)" 1000000 'rows with --split'
+expect_equal "$(awk '/^  Total:/ { sum += $2 } END { printf "%.2f", sum }' out)" 1643750.00 \
+  'totals with --split'
+expect_equal "$(tail -n 1 out)" 'Total: 1643750 kg' 'last line with --split'
+
 # The same inventory, with each gross weight mistyped. They count as recorded, and get warnings.
 sed 's/gross = 200 kg/gross = 20 kg/' large | "$PROGRAM" > out
 expect_line out 'Total: 743750 kg'
@@ -55,6 +66,18 @@ awk 'BEGIN {
 }' | "$PROGRAM" > out
 expect_line out '  Total: at least 5000 kg (incomplete: 1 weight missing)'
 expect_equal "$(grep -c '^Room: \|^No room' out)" 1 lists
+
+# Five thousand weighed cartons, each 1 kg lighter than the last, which one ring makes split.
+awk 'BEGIN {
+  for (depth = 0; depth < 5000; depth++) {
+    print indent "carton C | gross = " (5000 - depth) " kg"
+    indent = indent " "
+  }
+  print indent "item Ring | room = Study"
+}' | "$PROGRAM" --split > out
+expect_equal "$(grep -c '^ *[0-9]* *1 kg .*rest of gross weight' out)" 5000 'split cartons'
+expect_equal "$(grep -c '^ *5001  in line 5000  item Ring' out)" 1 'rows for the ring'
+expect_line out '  Total: 5000 kg'
 
 if [ -w /dev/full ]; then
   code=0
