@@ -3,6 +3,7 @@
 import ./conservation
 import ./inventory { Inventory }
 import ./rules { destination }
+import ./weighing { Mode }
 import ./weight
 import ./wording
 
@@ -12,15 +13,15 @@ pub spec fn lacks_figure(load: Inventory, at: Int) -> Bool {
   entry.gross is none and entry.own is none and not rules.is_in_gross(load, at)
 }
 
-pub proof fn list_is_marked(load: Inventory, list: Int) {
-  claim wording.list_total(load, list).contains("incomplete")
+pub proof fn list_is_marked(load: Inventory, mode: Mode, list: Int) {
+  claim wording.list_total(load, mode, list).contains("incomplete")
     == any at in 0..load.entries.size { destination(load, at) == list and lacks_figure(load, at) }
 
-  count_is_positive(load, list, load.entries.size)
+  count_is_positive(load, mode, list, load.entries.size)
   weight.total_is_marked(
     "  Total: ",
-    rules.list_total(load, list, load.entries.size, :known_grams),
-    rules.list_total(load, list, load.entries.size, :missing_figures),
+    rules.list_total(load, mode, list, load.entries.size, :known_grams),
+    rules.list_total(load, mode, list, load.entries.size, :missing_figures),
   )
 }
 
@@ -28,7 +29,7 @@ pub proof fn load_is_marked(load: Inventory) {
   claim wording.load_total(load).contains("incomplete")
     == any at in 0..load.entries.size { lacks_figure(load, at) }
 
-  conservation.shares_add_up(load, :missing_figures)
+  conservation.shares_add_up(load, :whole, :missing_figures)
   weight.total_is_marked(
     "Total: ",
     rules.contents_weight(load, rules.truck, 0, :known_grams),
@@ -36,9 +37,9 @@ pub proof fn load_is_marked(load: Inventory) {
   )
 }
 
-proof fn count_is_positive(load: Inventory, list: Int, count: Int) {
+proof fn count_is_positive(load: Inventory, mode: Mode, list: Int, count: Int) {
   require 0 <= count <= load.entries.size
-  claim rules.list_total(load, list, count, :missing_figures) >= 0
-  claim (rules.list_total(load, list, count, :missing_figures) > 0)
+  claim rules.list_total(load, mode, list, count, :missing_figures) >= 0
+  claim (rules.list_total(load, mode, list, count, :missing_figures) > 0)
     == any at in 0..count { destination(load, at) == list and lacks_figure(load, at) }
 }

@@ -12,7 +12,7 @@ pub data Crossings {
 }
 
 pub fn find(survey: Survey, mode: Mode) -> Crossings {
-  claim are_crossings_of(survey.load, result)
+  claim are_crossings_of(survey.load, mode, result)
 
   load = survey.load
   destinations = survey.destinations
@@ -21,13 +21,13 @@ pub fn find(survey: Survey, mode: Mode) -> Crossings {
   for at, share in weighing.shares(survey, mode) {
     invariant every list, count in counted_elsewhere {
       count == range_list(0, at).count(
-        done => rules.destination(load, done) == list and rules.counted_on(load, done) != list
+        done => rules.destination(load, done) == list and rules.counted_on(load, mode, done) != list
       )
     }
 
     invariant every list, count in counted_for_others {
       count == range_list(0, at).count(
-        done => rules.destination(load, done) != list and rules.counted_on(load, done) == list
+        done => rules.destination(load, done) != list and rules.counted_on(load, mode, done) == list
       )
     }
 
@@ -40,13 +40,13 @@ pub fn find(survey: Survey, mode: Mode) -> Crossings {
   Crossings { counted_elsewhere, counted_for_others }
 }
 
-pub spec fn are_crossings_of(load: Inventory, crossings: Crossings) -> Bool {
+pub spec fn are_crossings_of(load: Inventory, mode: Mode, crossings: Crossings) -> Bool {
   crossings.counted_elsewhere.size == load.rooms.size + 1
     and crossings.counted_for_others.size == load.rooms.size + 1
     and every list, count in crossings.counted_elsewhere {
-      count == rules.counted_elsewhere(load, list)
+      count == rules.counted_elsewhere(load, mode, list)
     }
     and every list, count in crossings.counted_for_others {
-      count == rules.counted_for_others(load, list)
+      count == rules.counted_for_others(load, mode, list)
     }
 }

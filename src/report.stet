@@ -21,16 +21,16 @@ type Report {
 }
   claim identical(@survey.load, @load)
   claim @plan.lists.size == @load.rooms.size + 1
-  claim every room, list in @plan.lists { unloading.is_list_for(@load, room, list) }
+  claim every room, list in @plan.lists { unloading.is_list_for(@load, @mode, room, list) }
   claim every measure: Measure {
     rules.of_total(@plan.total, measure) == rules.contents_weight(@load, rules.truck, 0, measure)
   }
-  claim crossings.are_crossings_of(@load, @crossings)
+  claim crossings.are_crossings_of(@load, @mode, @crossings)
   claim warnings.are_warnings_for(@load, @warnings)
 
 // Passes the report to `print`, a line at a time.
 pub fn write<E>(load: Inventory, mode: Mode, print: fn(Str) fails E) {
-  claim before Report.write(report, _) { identical(report.load, load) }
+  claim before Report.write(report, _) { identical(report.load, load) and report.mode == mode }
   claim if succeeds { Report.write.calls.size == 1 and Report.write returned _ }
 
   Report.new(load, mode).write(print)
@@ -39,15 +39,15 @@ pub fn write<E>(load: Inventory, mode: Mode, print: fn(Str) fails E) {
 fn Report.write<E>(self, print: fn(Str) fails E) {
   // Each line is the next one that's due, and none is left out.
   claim before say(line, _) {
-    wording.report(@load, @widths).get(say.calls.size) == line.bytes
+    wording.report(@load, @mode, @widths).get(say.calls.size) == line.bytes
   }
 
-  claim if succeeds { say.calls.size == wording.report(@load, @widths).size }
+  claim if succeeds { say.calls.size == wording.report(@load, @mode, @widths).size }
 
   for at in 0..@plan.lists.size {
-    invariant say.calls.size == wording.lists(@load, @widths, at).size
+    invariant say.calls.size == wording.lists(@load, @mode, @widths, at).size
 
-    proof wording.lists_grow(@load, @widths, at + 1, @plan.lists.size)
+    proof wording.lists_grow(@load, @mode, @widths, at + 1, @plan.lists.size)
 
     @write_list(at, print)
   }
@@ -63,11 +63,11 @@ fn say<E>(line: Str, print: fn(Str) fails E) { print(line) }
 fn Report.write_list<E>(self, at: Size, print: fn(Str) fails E) {
   require at < @plan.lists.size
   claim before say(line, _) {
-    wording.list_lines(@load, @widths, at).get(say.calls.size) == line.bytes
+    wording.list_lines(@load, @mode, @widths, at).get(say.calls.size) == line.bytes
   }
 
   claim if succeeds {
-    say.calls.size == wording.list_lines(@load, @widths, at).size
+    say.calls.size == wording.list_lines(@load, @mode, @widths, at).size
   }
 
   list = @plan.lists[at]
@@ -88,8 +88,8 @@ fn Report.write_list<E>(self, at: Size, print: fn(Str) fails E) {
 }
 
 fn Report.row_line(self, row: Row) -> Text {
-  proved require weighing.is_share_of(@load, row.entry, row.share)
-  claim result == wording.row(@load, @widths, row.entry)
+  proved require weighing.is_share_of(@load, @mode, row.entry, row.share)
+  claim result == wording.row(@load, @mode, @widths, row.entry)
 
   line_number = @load.entries[row.entry].line_number
   @columns("{line_number}", counted_cell(@load, row.share), @describe(row))
@@ -141,7 +141,7 @@ fn Report.new(load: Inventory, mode: Mode) -> Report {
 
 // Says where a list's total isn't the weight of just the things on it.
 fn Report.caveats(self, list: Size) -> List<Text> {
-  claim result.map(line => line.bytes) == wording.caveats(@load, list)
+  claim result.map(line => line.bytes) == wording.caveats(@load, @mode, list)
 
   var caveats = List<Text>()
   if @crossings.counted_for_others[list] > 0 {
@@ -159,6 +159,8 @@ fn Report.caveats(self, list: Size) -> List<Text> {
 
 // Says what there is to carry to a list's room, which only --split shows.
 fn Report.piece_lines(self, list: Size) -> List<Text> {
+  claim result.map(line => line.bytes) == wording.piece_lines(@load, @mode, list)
+
   if @mode == :whole { return [] }
 
   found = pieces.find(@survey, @plan.lists[list].rows)
@@ -172,9 +174,11 @@ fn Report.piece_lines(self, list: Size) -> List<Text> {
 }
 
 fn Report.heaviest_line(self, at: Size) -> Text {
+  claim result == wording.heaviest_line(@load, at)
+
   entry = @load.entries[at]
   packed = @survey.full_weights[at]
-  at_least = if packed.missing > 0 { "at least " } else { "" }
+  at_least = if packed.missing != 0 { "at least " } else { "" }
   "  Heaviest known: {label(entry)} on line {entry.line_number}, "
     + "{at_least}{weight.text(packed.grams)} as packed"
 }
@@ -186,7 +190,9 @@ fn Report.columns(self, line: Str, counted: Str, what: Str) -> Text {
 // The weights in this column add up to the list's total. Any other weight goes in a note.
 fn counted_cell(load: Inventory, share: Share) -> Text {
   claim every at: Int {
-    if weighing.is_share_of(load, at, share) { result == wording.counted(load, at) }
+    every mode: Mode {
+      if weighing.is_share_of(load, mode, at, share) { result == wording.counted(load, mode, at) }
+    }
   }
 
   match share {
@@ -198,8 +204,8 @@ fn counted_cell(load: Inventory, share: Share) -> Text {
 
 // Names a row's thing, indented under those of its containers that are on the same list.
 fn Report.describe(self, row: Row) -> Text {
-  proved require weighing.is_share_of(@load, row.entry, row.share)
-  claim result == wording.what(@load, row.entry)
+  proved require weighing.is_share_of(@load, @mode, row.entry, row.share)
+  claim result == wording.what(@load, @mode, row.entry)
 
   entry = @load.entries[row.entry]
   destination = @survey.destinations[row.entry]
@@ -220,8 +226,8 @@ fn Report.describe(self, row: Row) -> Text {
 
 // Says what the thing weighs, where the counted column doesn't.
 fn Report.weight_note(self, row: Row) -> Text? {
-  proved require weighing.is_share_of(@load, row.entry, row.share)
-  claim result == wording.weight_note(@load, row.entry)
+  proved require weighing.is_share_of(@load, @mode, row.entry, row.share)
+  claim result == wording.weight_note(@load, @mode, row.entry)
 
   entry = @load.entries[row.entry]
   is_included = row.share is :included_in(_)

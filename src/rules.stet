@@ -1,6 +1,7 @@
-// The rules of SPEC.md, in the terms that claims use. None of this runs, and it calls none of the
-// code that it judges.
+// The rules of SPEC.md and NOTES.md, in the terms that claims use. None of this runs, and it calls
+// none of the code that it judges.
 import ./inventory { Inventory }
+import ./weighing { Mode }
 import ./weight { Grams, Total }
 
 // The position of an entry's list: that of its own room, or else its container's list, or else the
@@ -102,23 +103,80 @@ pub spec fn is_inside(load: Inventory, at: Int, outer: Int) -> Bool {
   nearest == outer or is_inside(load, nearest, outer)
 }
 
-// Whether `outer` is the outermost container around an entry that has a gross weight.
-pub spec fn is_weighed_with(load: Inventory, at: Int, outer: Int) -> Bool {
+pub spec fn is_weighed(load: Inventory, at: Int) -> Bool { load.entries.get(at)?.gross is not none }
+
+// Whether a container would be split if it were in no other.
+pub spec fn can_split(load: Inventory, mode: Mode, at: Int) -> Bool {
+  mode == :split and is_weighed(load, at) and is_mixed(load, at) and not is_too_light(load, at)
+}
+
+// Whether some weighed container around an entry, at any depth, stays whole.
+pub spec fn is_in_whole(load: Inventory, mode: Mode, at: Int) -> Bool {
+  decreases max(at, 0)
+  claim if result { is_in_gross(load, at) }
+
+  outer = load.entries.get(at)?.container else return false
+  (is_weighed(load, outer) and not can_split(load, mode, outer)) or is_in_whole(load, mode, outer)
+}
+
+pub spec fn is_split(load: Inventory, mode: Mode, at: Int) -> Bool {
+  can_split(load, mode, at) and not is_in_whole(load, mode, at)
+}
+
+// Whether an entry's row says "in line N".
+pub spec fn is_included(load: Inventory, mode: Mode, at: Int) -> Bool {
+  entry = load.entries.get(at) else return false
+  is_in_whole(load, mode, at)
+    or (is_in_gross(load, at) and entry.gross is none and entry.own is none)
+}
+
+// The nearest container around an entry that has a gross weight, or else the truck.
+pub spec fn nearest_weighed(load: Inventory, at: Int) -> Int {
+  decreases max(at, 0)
+
+  outer = load.entries.get(at)?.container else return truck
+  if is_weighed(load, outer) { outer } else { nearest_weighed(load, outer) }
+}
+
+// Whether `outer` is the outermost weighed container around an entry that stays whole, or if
+// they're all split, the nearest.
+pub spec fn is_weighed_with(load: Inventory, mode: Mode, at: Int, outer: Int) -> Bool {
   is_inside(load, at, outer)
-    and load.entries.get(outer)?.gross is not none
-    and not is_in_gross(load, outer)
+    and is_weighed(load, outer)
+    and not is_in_whole(load, mode, outer)
+    and if is_in_whole(load, mode, at) {
+      not is_split(load, mode, outer)
+    } else {
+      is_split(load, mode, outer) and outer == nearest_weighed(load, at)
+    }
+}
+
+// A container's gross weight less the known weight of each thing directly inside it.
+pub spec fn rest(load: Inventory, at: Int) -> Int {
+  (load.entries.get(at)?.gross else 0) - contents_weight(load, at, at + 1, :known_grams)
 }
 
 // What an entry adds to its list's total.
-pub spec fn share(load: Inventory, at: Int, measure: Measure) -> Int {
+pub spec fn share(load: Inventory, mode: Mode, at: Int, measure: Measure) -> Int {
   entry = load.entries.get(at) else return 0
-  if is_in_gross(load, at) { 0 } else { of_figure(entry.gross else entry.own, measure) }
+  if is_included(load, mode, at) { return 0 }
+  if is_split(load, mode, at) {
+    return if measure == :known_grams { rest(load, at) } else { 0 }
+  }
+
+  of_figure(entry.gross else entry.own, measure)
 }
 
 // What the first `count` entries add to a list's total.
-pub spec fn list_total(load: Inventory, list: Int, count: Int, measure: Measure) -> Int {
+pub spec fn list_total(
+  load: Inventory,
+  mode: Mode,
+  list: Int,
+  count: Int,
+  measure: Measure,
+) -> Int {
   range_list(0, count)
-    .sum(at => if destination(load, at) == list { share(load, at, measure) } else { 0 })
+    .sum(at => if destination(load, at) == list { share(load, mode, at, measure) } else { 0 })
 }
 
 // Whether anything in a container, at any depth, is on another list than the container.
@@ -128,25 +186,50 @@ pub spec fn is_mixed(load: Inventory, outer: Int) -> Bool {
   }
 }
 
-// The entry whose figure includes this one's weight: the outermost container around it that has a
-// gross weight, or else itself.
-pub spec fn counted_as(load: Inventory, at: Int) -> Int {
+// The entry whose figure includes this one's weight: the outermost weighed container around it that
+// stays whole, or else the nearest split one if it has no figure, or else itself.
+pub spec fn counted_as(load: Inventory, mode: Mode, at: Int) -> Int {
   decreases max(at, 0)
 
-  if is_in_gross(load, at) { counted_as(load, holder(load, at)) } else { at }
+  if is_in_whole(load, mode, at) { return counted_as(load, mode, holder(load, at)) }
+  if is_included(load, mode, at) { nearest_weighed(load, at) } else { at }
 }
 
 // The list whose total includes an entry's weight.
-pub spec fn counted_on(load: Inventory, at: Int) -> Int { destination(load, counted_as(load, at)) }
+pub spec fn counted_on(load: Inventory, mode: Mode, at: Int) -> Int {
+  destination(load, counted_as(load, mode, at))
+}
 
 // How many of a list's things are counted on another list.
-pub spec fn counted_elsewhere(load: Inventory, list: Int) -> Int {
+pub spec fn counted_elsewhere(load: Inventory, mode: Mode, list: Int) -> Int {
   range_list(0, load.entries.size)
-    .count(at => destination(load, at) == list and counted_on(load, at) != list)
+    .count(at => destination(load, at) == list and counted_on(load, mode, at) != list)
 }
 
 // How many things on other lists are counted on this one.
-pub spec fn counted_for_others(load: Inventory, list: Int) -> Int {
+pub spec fn counted_for_others(load: Inventory, mode: Mode, list: Int) -> Int {
   range_list(0, load.entries.size)
-    .count(at => destination(load, at) != list and counted_on(load, at) == list)
+    .count(at => destination(load, at) != list and counted_on(load, mode, at) == list)
+}
+
+pub spec fn is_piece(load: Inventory, at: Int) -> Bool {
+  holder(load, at) == truck or destination(load, holder(load, at)) != destination(load, at)
+}
+
+// A list's pieces to carry, in the file's order.
+pub spec fn pieces(load: Inventory, list: Int) -> [Int] {
+  members(load, list).filter(at => is_piece(load, at))
+}
+
+pub spec fn is_fully_weighed(load: Inventory, at: Int) -> Bool {
+  full_weight(load, at, :missing_figures) == 0
+}
+
+// The first of these entries that has the most known weight, if that's above zero.
+pub spec fn heaviest(load: Inventory, among: [Int]) -> Int? {
+  among.first_where(
+    at => full_weight(load, at, :known_grams) > 0 and every other in among {
+      full_weight(load, other, :known_grams) <= full_weight(load, at, :known_grams)
+    }
+  )
 }

@@ -22,19 +22,19 @@ pub data Plan {
 
 // A list has just the entries that are bound for its room, in the file's order, and its total is
 // their shares.
-pub spec fn is_list_for(load: Inventory, room: Int, list: UnloadingList) -> Bool {
+pub spec fn is_list_for(load: Inventory, mode: Mode, room: Int, list: UnloadingList) -> Bool {
   list.rows.map(row => row.entry) == rules.members(load, room)
-    and every row in list.rows { weighing.is_share_of(load, row.entry, row.share) }
+    and every row in list.rows { weighing.is_share_of(load, mode, row.entry, row.share) }
     and every measure: Measure {
       rules.of_total(list.total, measure)
-        == rules.list_total(load, room, load.entries.size, measure)
+        == rules.list_total(load, mode, room, load.entries.size, measure)
     }
 }
 
 pub fn plan(survey: Survey, mode: Mode) -> Plan {
   claim result.lists.size == survey.load.rooms.size + 1
 
-  claim every room, list in result.lists { is_list_for(survey.load, room, list) }
+  claim every room, list in result.lists { is_list_for(survey.load, mode, room, list) }
 
   // Nothing is left on the truck, or looked for twice.
   claim every at in 0..survey.load.entries.size {
@@ -58,18 +58,18 @@ pub fn plan(survey: Survey, mode: Mode) -> Plan {
   for at, share in shares {
     invariant every measure: Measure {
       rules.of_total(total, measure)
-        == range_list(0, at).sum(done => rules.share(load, done, measure))
+        == range_list(0, at).sum(done => rules.share(load, mode, done, measure))
     }
 
     invariant every room, list in lists {
       list.rows.map(row => row.entry)
           == range_list(0, at).filter(done => rules.destination(load, done) == room)
-        and every row in list.rows { weighing.is_share_of(load, row.entry, row.share) }
+        and every row in list.rows { weighing.is_share_of(load, mode, row.entry, row.share) }
     }
 
     invariant every room, list in lists {
       every measure: Measure {
-        rules.of_total(list.total, measure) == rules.list_total(load, room, at, measure)
+        rules.of_total(list.total, measure) == rules.list_total(load, mode, room, at, measure)
       }
     }
 
@@ -84,7 +84,7 @@ pub fn plan(survey: Survey, mode: Mode) -> Plan {
     total = total.plus(share.total())
   }
 
-  proof conservation.shares_add_up(load, :known_grams)
-  proof conservation.shares_add_up(load, :missing_figures)
+  proof conservation.shares_add_up(load, mode, :known_grams)
+  proof conservation.shares_add_up(load, mode, :missing_figures)
   Plan { lists, total }
 }

@@ -22,15 +22,17 @@ pub fn Share.total(self) -> Total {
   }
 }
 
-pub spec fn is_share_of(load: Inventory, at: Int, share: Share) -> Bool {
+pub spec fn is_share_of(load: Inventory, mode: Mode, at: Int, share: Share) -> Bool {
   entry = load.entries.get(at) else return false
   match share {
-    :counted(grams) => not rules.is_in_gross(load, at) and (entry.gross else entry.own) == grams
-    :rest(_) => false
+    :counted(grams) => not rules.is_included(load, mode, at)
+      and not rules.is_split(load, mode, at)
+      and (entry.gross else entry.own) == grams
+    :rest(grams) => rules.is_split(load, mode, at) and grams == rules.rest(load, at)
     :missing => not rules.is_in_gross(load, at) and entry.gross is none and entry.own is none
-    :included_in(weighed) => rules.is_in_gross(load, at)
-      and weighed == rules.counted_as(load, at)
-      and rules.is_weighed_with(load, at, weighed)
+    :included_in(weighed) => rules.is_included(load, mode, at)
+      and weighed == rules.counted_as(load, mode, at)
+      and rules.is_weighed_with(load, mode, at, weighed)
   }
 }
 
@@ -40,10 +42,23 @@ type Cover =
   | whole(Size)  // The outermost one that stays whole.
   | split(Size)  // The nearest one, if they're all split.
 
+// Whether `cover` is right for an entry, given the containers around it.
+spec fn is_cover_of(load: Inventory, mode: Mode, at: Int, cover: Cover) -> Bool {
+  match cover {
+    :unweighed => not rules.is_in_gross(load, at)
+    :whole(weighed) => rules.is_in_whole(load, mode, at)
+      and weighed == rules.counted_as(load, mode, at)
+      and rules.is_weighed_with(load, mode, at, weighed)
+    :split(weighed) => rules.is_in_gross(load, at)
+      and not rules.is_in_whole(load, mode, at)
+      and rules.is_weighed_with(load, mode, at, weighed)
+  }
+}
+
 // Divides the load's weight among its entries.
 pub fn shares(survey: Survey, mode: Mode) -> List<Share> {
   claim result.size == survey.load.entries.size
-  claim every at, share in result { is_share_of(survey.load, at, share) }
+  claim every at, share in result { is_share_of(survey.load, mode, at, share) }
 
   // Whoever follows "in line N" finds a weight that's counted there.
   claim every share in result {
@@ -53,6 +68,13 @@ pub fn shares(survey: Survey, mode: Mode) -> List<Share> {
   // For each entry, `covers` has the cover of what's directly in it.
   var found = List<Share>(), covers = List<Cover>()
   for at, entry in survey.load.entries {
+    invariant every done, share in found { is_share_of(survey.load, mode, done, share) }
+    invariant every inner, each in survey.load.entries {
+      if each.container is some(outer) and outer < at {
+        is_cover_of(survey.load, mode, inner, covers[outer])
+      }
+    }
+
     cover: Cover = if entry.container is some(outer) { covers[outer] } else { :unweighed }
     share: Share = match (cover, entry.gross else entry.own) {
       (:whole(weighed), _) | (:split(weighed), none) => :included_in(weighed)
@@ -77,6 +99,9 @@ pub fn shares(survey: Survey, mode: Mode) -> List<Share> {
 
 // Returns what a container counts if it's split, or none if it can't be, whatever it's in.
 fn rest_of(survey: Survey, mode: Mode, at: Size) -> Grams? {
+  claim (result is not none) == rules.can_split(survey.load, mode, at)
+  claim if result is some(grams) { grams == rules.rest(survey.load, at) }
+
   entry = survey.load.entries[at]
   gross = try entry.gross
   if mode == :whole or not survey.is_mixed[at] or survey.is_too_light(at) { return none }

@@ -1,16 +1,18 @@
 // What the report says of an inventory, line by line, in the terms of rules.stet. None of this
 // runs.
 import ./inventory { Inventory }
-import ./rules { destination, is_in_gross }
+import ./rules { destination, is_included }
+import ./weighing { Mode }
 import ./weight { counted_noun, spelled, spelled_total }
 
 // The `counted` cell of an entry's row.
-pub spec fn counted(load: Inventory, at: Int) -> [u8] {
+pub spec fn counted(load: Inventory, mode: Mode, at: Int) -> [u8] {
   entry = load.entries.get(at) else return []
-  if is_in_gross(load, at) {
-    return "in line " + line_of(load, rules.counted_as(load, at))
+  if is_included(load, mode, at) {
+    return "in line " + line_of(load, rules.counted_as(load, mode, at))
   }
 
+  if rules.is_split(load, mode, at) { return spelled(rules.rest(load, at)) }
   if (entry.gross else entry.own) is some(grams) { spelled(grams) } else { "missing" }
 }
 
@@ -23,7 +25,7 @@ pub spec fn label(load: Inventory, at: Int) -> [u8] {
   entry.kind.name + " " + entry.name
 }
 
-pub spec fn weight_note(load: Inventory, at: Int) -> [u8]? {
+pub spec fn weight_note(load: Inventory, mode: Mode, at: Int) -> [u8]? {
   entry = try load.entries.get(at)
   full = spelled_total(
     rules.full_weight(load, at, :known_grams),
@@ -31,10 +33,12 @@ pub spec fn weight_note(load: Inventory, at: Int) -> [u8]? {
   )
 
   if entry.kind == :item {
-    if is_in_gross(load, at) and entry.own is not none { "weighs " + full } else { none }
+    if is_included(load, mode, at) and entry.own is not none { "weighs " + full } else { none }
+  } else if rules.is_split(load, mode, at) {
+    "rest of gross weight " + full
   } else if entry.gross is not none {
-    if is_in_gross(load, at) { "gross weight " + full } else { "gross weight" }
-  } else if is_in_gross(load, at) {
+    if is_included(load, mode, at) { "gross weight " + full } else { "gross weight" }
+  } else if is_included(load, mode, at) {
     "with contents " + full
   } else {
     "empty weight; with contents " + full
@@ -42,12 +46,12 @@ pub spec fn weight_note(load: Inventory, at: Int) -> [u8]? {
 }
 
 // The `what` cell of an entry's row.
-pub spec fn what(load: Inventory, at: Int) -> [u8] {
+pub spec fn what(load: Inventory, mode: Mode, at: Int) -> [u8] {
   around = rules.containers(load, at)
   depth = around.count(outer => destination(load, outer) == destination(load, at))
 
   var notes: [[u8]] = []
-  if weight_note(load, at) is some(note) { notes = notes + [note] }
+  if weight_note(load, mode, at) is some(note) { notes = notes + [note] }
   if rules.is_mixed(load, at) { notes = notes + ["holds things for other lists"] }
   if around.last() is some(outer) and destination(load, outer) != destination(load, at) {
     path = around.map(each => label(load, each)).join(" > ")
@@ -70,30 +74,30 @@ pub spec fn columns(widths: Widths, line: [u8], counted_cell: [u8], what_cell: [
     + what_cell
 }
 
-pub spec fn row(load: Inventory, widths: Widths, at: Int) -> [u8] {
+pub spec fn row(load: Inventory, mode: Mode, widths: Widths, at: Int) -> [u8] {
   opaque
 
-  columns(widths, line_of(load, at), counted(load, at), what(load, at))
+  columns(widths, line_of(load, at), counted(load, mode, at), what(load, mode, at))
 }
 
-pub spec fn list_total(load: Inventory, list: Int) -> [u8] {
+pub spec fn list_total(load: Inventory, mode: Mode, list: Int) -> [u8] {
   "  Total: " + spelled_total(
-    rules.list_total(load, list, load.entries.size, :known_grams),
-    rules.list_total(load, list, load.entries.size, :missing_figures),
+    rules.list_total(load, mode, list, load.entries.size, :known_grams),
+    rules.list_total(load, mode, list, load.entries.size, :missing_figures),
   )
 }
 
 // The notes under a list's total.
-pub spec fn caveats(load: Inventory, list: Int) -> [[u8]] {
+pub spec fn caveats(load: Inventory, mode: Mode, list: Int) -> [[u8]] {
   var notes: [[u8]] = []
-  if rules.counted_for_others(load, list) > 0 {
-    things = counted_noun(rules.counted_for_others(load, list), "thing")
+  if rules.counted_for_others(load, mode, list) > 0 {
+    things = counted_noun(rules.counted_for_others(load, mode, list), "thing")
     notes = notes
       + ["  This includes " + things + " on other lists, weighed with a container on this one."]
   }
 
-  if rules.counted_elsewhere(load, list) > 0 {
-    things = counted_noun(rules.counted_elsewhere(load, list), "thing")
+  if rules.counted_elsewhere(load, mode, list) > 0 {
+    things = counted_noun(rules.counted_elsewhere(load, mode, list), "thing")
     notes =
       notes + ["  This leaves out " + things + " above, weighed with a container on another list."]
   }
@@ -101,31 +105,62 @@ pub spec fn caveats(load: Inventory, list: Int) -> [[u8]] {
   notes
 }
 
+pub spec fn heaviest_line(load: Inventory, at: Int) -> [u8] {
+  at_least: [u8] = if rules.is_fully_weighed(load, at) { "" } else { "at least " }
+  "  Heaviest known: "
+    + label(load, at)
+    + " on line "
+    + line_of(load, at)
+    + ", "
+    + at_least
+    + spelled(rules.full_weight(load, at, :known_grams))
+    + " as packed"
+}
+
+// The lines that end a list with --split.
+pub spec fn piece_lines(load: Inventory, mode: Mode, list: Int) -> [[u8]] {
+  if mode == :whole { return [] }
+
+  pieces = rules.pieces(load, list)
+  incomplete = pieces.count(at => not rules.is_fully_weighed(load, at))
+  var to_carry = "  To carry: " + counted_noun(pieces.size, "piece")
+  if incomplete > 0 {
+    to_carry = to_carry + ", " + decimal_with_commas(incomplete) + " not fully weighed"
+  }
+
+  if rules.heaviest(load, pieces) is some(at) {
+    [to_carry, heaviest_line(load, at)]
+  } else {
+    [to_carry]
+  }
+}
+
 // A list that has nothing on it has no lines.
-pub spec fn list_lines(load: Inventory, widths: Widths, list: Int) -> [[u8]] {
+pub spec fn list_lines(load: Inventory, mode: Mode, widths: Widths, list: Int) -> [[u8]] {
   members = rules.members(load, list)
   if members.size == 0 { return [] }
 
   heading: [u8] = if load.rooms.get(list) is some(room) { "Room: " + room } else { "No room" }
   [heading, columns(widths, "line", "counted", "what")]
-    + members.map(at => row(load, widths, at))
-    + [list_total(load, list)]
-    + caveats(load, list)
+    + members.map(at => row(load, mode, widths, at))
+    + [list_total(load, mode, list)]
+    + caveats(load, mode, list)
+    + piece_lines(load, mode, list)
     + [""]
 }
 
 // The lines of the first `count` lists.
-pub spec fn lists(load: Inventory, widths: Widths, count: Int) -> [[u8]] {
+pub spec fn lists(load: Inventory, mode: Mode, widths: Widths, count: Int) -> [[u8]] {
   if count <= 0 {
     []
   } else {
-    lists(load, widths, count - 1) + list_lines(load, widths, count - 1)
+    lists(load, mode, widths, count - 1) + list_lines(load, mode, widths, count - 1)
   }
 }
 
-pub proof fn lists_grow(load: Inventory, widths: Widths, fewer: Int, count: Int) {
+pub proof fn lists_grow(load: Inventory, mode: Mode, widths: Widths, fewer: Int, count: Int) {
   require 0 <= fewer <= count
-  claim lists(load, widths, fewer).is_prefix_of(lists(load, widths, count))
+  claim lists(load, mode, widths, fewer).is_prefix_of(lists(load, mode, widths, count))
 }
 
 pub spec fn census(load: Inventory) -> [u8] {
@@ -163,8 +198,8 @@ pub spec fn warning_lines(load: Inventory) -> [[u8]] {
 }
 
 // Each room's list in turn, then the one for no room, the whole load, and any warnings.
-pub spec fn report(load: Inventory, widths: Widths) -> [[u8]] {
-  lists(load, widths, load.rooms.size + 1)
+pub spec fn report(load: Inventory, mode: Mode, widths: Widths) -> [[u8]] {
+  lists(load, mode, widths, load.rooms.size + 1)
     + ["Whole load: " + census(load), load_total(load)]
     + warning_lines(load)
 }
