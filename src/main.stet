@@ -26,6 +26,10 @@ fn main() -> u8 {
     last Reader.finish returned accepted and identical(accepted, listed)
   }
 
+  claim before report.write(_, chosen, _) {
+    last cli.read<Options> returned given and given.split == (chosen == :split)
+  }
+
   claim (Reader.finish failed _) == (result == 1)
   claim if Reader.finish returned _ { result == 0 or result == 101 }
   claim if result == 0 {

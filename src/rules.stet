@@ -98,6 +98,7 @@ pub spec fn containers(load: Inventory, at: Int) -> [Int] {
 // Whether `outer` is a container around an entry, at any depth.
 pub spec fn is_inside(load: Inventory, at: Int, outer: Int) -> Bool {
   decreases max(at, 0)
+  claim if result { 0 <= outer < at }
 
   nearest = load.entries.get(at)?.container else return false
   nearest == outer or is_inside(load, nearest, outer)
