@@ -6,7 +6,8 @@ Turns a nested moving inventory into an unloading list for each room, with weigh
     stet build
     tmp/main examples/move.txt
 
-With no file, or with `-`, it reads standard input. That example is:
+With no file, or with `-`, it reads standard input. Add [`--split`](#what-really-goes-into-each-room)
+for each room's own weight and pieces. That example is:
 
     # A small move
     crate C1 | room = Kitchen | gross = 42.5 kg
@@ -50,9 +51,9 @@ The `counted` column adds up to the list's total. It has a weight, or `missing` 
 isn't recorded, or `in line N` if the gross weight on line N already includes the thing. Weights in
 brackets say how heavy something is to lift, and are never added.
 
-**A weighed container whose contents go to different rooms** counts whole on its own list. Its
-contents appear on their own rooms' lists and add nothing there, and both lists say so under their
-totals.
+**A weighed container whose contents go to different rooms** counts whole on its own list, unless
+`--split` splits it. Its contents appear on their own rooms' lists and add nothing there, and both
+lists say so under their totals.
 
 **A gross weight that's less than its recorded parts** gets a warning, since it's probably a typo
 that understates the load. The recorded parts are the container's empty weight plus what each thing
@@ -64,6 +65,46 @@ recorded. The warnings come last, after a blank line, in the file's order:
 **Spell each room the same way throughout.** [FORMAT.md](FORMAT.md#names) lists the few differences
 that are ignored, and any other difference in spelling makes another room. `Study # fragile` isn't
 `Study`. Case goes by Unicode's default rules, so Turkish `Yatak odası` isn't `YATAK ODASI`.
+
+## What really goes into each room
+`--split`, before or after the file, counts a weighed container's contents in their own rooms, and
+says what there is to carry. With it, the example's report begins:
+
+    Room: Kitchen
+      line  counted  what
+         2    38 kg  crate C1  [rest of gross weight 42.5 kg; holds things for other lists]
+         3   0.4 kg    carton Pans  [empty weight; with contents 2.5 kg]
+         4   2.1 kg      item Skillet
+      Total: 40.5 kg
+      To carry: 1 piece
+      Heaviest known: crate C1 on line 2, 42.5 kg as packed
+
+    Room: Study
+      line  counted  what
+         5     2 kg  item Lamp  [take from crate C1 on line 2]
+         6   0.5 kg  carton Books  [empty weight; with contents at least 3.5 kg (incomplete: 1 weight missing)]
+         7     3 kg    item Atlas
+         8  missing    item Diary
+      Total: at least 5.5 kg (incomplete: 1 weight missing)
+      To carry: 2 pieces, 1 not fully weighed
+      Heaviest known: carton Books on line 6, at least 3.5 kg as packed
+
+**A container is split** if it has a gross weight, holds things for other lists at any depth, gets no
+warning, and is in no weighed container that stays whole. Any other weighed container stays whole,
+and everything inside says `in line N`, where N is the outermost one that does.
+
+**A split container counts its rest** on its own list. That's its gross weight less what each thing
+directly inside it weighs, so it includes the empty weight. What's inside counts its own figure on its
+own list. A thing with no figure says `in line N`, where N is the nearest split container around it,
+whose rest includes it. That makes no total incomplete, so look for "This leaves out" under a total.
+
+**A piece to carry** is a thing that's in no container, or is on another list than the container
+directly around it. Its weight as packed has everything still inside it, even things for other rooms,
+and is never added to a total. It's "not fully weighed" if that weight is incomplete. The heaviest
+has the most known weight, and a tie goes to the first in the file. That line is left out if no piece
+has a known weight above 0 kg.
+
+Which list each thing is on, the whole load's lines and the warnings are the same either way.
 
 ## Exit codes
 | Code | Meaning |
@@ -92,20 +133,27 @@ The proofs hold for any input, but say nothing of a run that panics or runs out 
 - Every item, carton and crate is on exactly one list: that of its own room, or else of the nearest
   enclosing container that has one, or else the list for no room.
 - A container weighs its gross weight, or without one, its empty weight plus its contents.
-- Whatever is inside a container with a gross weight adds nothing to any list's total. Anything else
-  adds its own figure to its own list, or counts there as one missing figure.
+- Without `--split`, whatever is inside a container with a gross weight adds nothing to any list's
+  total. Anything else adds its own figure to its own list, or counts there as one missing figure.
 - The lists' totals add up to exactly what the whole load weighs, and so do their counts of missing
-  figures.
+  figures, with or without `--split`. No counted weight is below zero.
 - A container gets a warning exactly when its gross weight is less than its recorded parts.
 - With no warnings, the whole load's total is at least all the recorded item weights and empty
   weights put together (src/understatement.stet).
 
+**With `--split`** (src/splitting.stet and src/conservation.stet). It's proved that:
+- Just the containers that are described above are split, and each thing counts as it says there.
+- What a split container and everything inside it count comes to exactly its gross weight.
+- With no warnings, each list's total is at least the recorded item weights and empty weights of the
+  things on it.
+
 **The report** (src/wording.stet). It's proved that:
 - Its lines say just what those rules give, in order and with none left out. That covers the rooms,
   the rows, their indentation, "take from", "holds things for other lists", the notes under a
-  total, and the warnings with their figures.
-- The warnings come after all the lists and totals, and change none of them.
-- The N of `in line N` is the outermost weighed container around the thing, and its weight is counted.
+  total, the pieces to carry and the heaviest of them, and the warnings with their figures.
+- The warnings come after all the lists and totals. Without `--split`, they change none of them.
+- The N of `in line N` is the outermost weighed container around the thing that stays whole, or if
+  they're all split, the nearest. Its gross weight or its rest is counted.
 - A list's total, or the whole load's, says "incomplete" exactly when a figure that it needs is
   missing.
 - A printed weight is exact. One that's small enough for the format reads back as the same grams.
@@ -122,9 +170,10 @@ The proofs hold for any input, but say nothing of a run that panics or runs out 
 - The reason that's given for a bad line, and the widths of the report's columns.
 
 The tests compare the whole report with a separate model, on generated inventories that have crates,
-comments, several widths of indentation and several spellings of a room. They compare the reported lines with
+comments, several widths of indentation and several spellings of a room, with and without `--split`,
+and with it on thousands of small nests whose weights often tie. They compare the reported lines with
 another model, on short inventories of good and bad lines and on every one-byte change to a sample.
 Which names are one room is tested on every invisible character, on every visible one, and on names
 that mix the differences that FORMAT.md lists with some that it doesn't.
-The built program is run on a million lines, with and without mistakes or warnings. Indexes, and sums
-against overflow, are checked at run time.
+The built program is run on a million lines, with and without mistakes, warnings or `--split`. Indexes,
+and sums against overflow, are checked at run time.
