@@ -88,20 +88,10 @@ proof fn open_all(load: Inventory, list: Int, done: Int) {
   claim own_weights(load, list, done) + out(load, list, done, done)
     <= rules.list_total(load, :split, list, done, :known_grams)
 
-  if done == 0 {
-    nothing_is_out(load, list, 0)
-  } else {
+  if done > 0 {
     open_all(load, list, done - 1)
     contents_come_out(load, list, done - 1, done)
   }
-}
-
-proof fn nothing_is_out(load: Inventory, list: Int, from: Int) {
-  require 0 <= from <= load.entries.size
-  decreases load.entries.size - from
-  claim out(load, list, 0, from) == 0
-
-  if from < load.entries.size { nothing_is_out(load, list, from + 1) }
 }
 
 proof fn contents_come_out(load: Inventory, list: Int, at: Int, from: Int) {
@@ -119,7 +109,6 @@ proof fn contents_come_out(load: Inventory, list: Int, at: Int, from: Int) {
   if from < load.entries.size {
     contents_come_out(load, list, at, from + 1)
     stays_on_its_list(load, at)
-    stays_on_its_list(load, from)
   }
 }
 

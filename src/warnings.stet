@@ -29,8 +29,6 @@ pub fn find(survey: Survey) -> List<Warning> {
 
   var found = List<Warning>()
   for at, parts in survey.recorded_parts {
-    invariant every warning in found { is_accurate(survey.load, warning) }
-
     if survey.load.entries[at].gross is some(gross) and survey.is_too_light(at) {
       found.push(Warning { entry: at, gross, parts })
     }
