@@ -7,7 +7,7 @@ Turns a nested moving inventory into an unloading list for each room, with weigh
     tmp/main examples/move.txt
 
 With no file, or with `-`, it reads standard input. Add [`--split`](#what-really-goes-into-each-room)
-for each room's own weight and pieces. That example is:
+for each room's own weight and pieces. The example file is:
 
     # A small move
     crate C1 | room = Kitchen | gross = 42.5 kg
