@@ -1,7 +1,9 @@
 # Notes
 
 ## Open questions
-None.
+- Should `In all` count a heavy piece again if it's packed in another heavy piece? The ticket for
+  `--heavy` says "what they weigh together", and has no such case. Today it doesn't, by rules 3, 5 and
+  15: a 100 kg crate that holds a 60 kg safe for another room gives `2 pieces, 100 kg`, not 160 kg.
 
 ## Rules that must always hold
 1. Every item, carton and crate is on exactly one list.
@@ -22,7 +24,12 @@ None.
 13. No counted weight is below zero, and none is guessed.
 14. With `--split` and no warnings, each list's total is at least the recorded item weights and empty
     weights of the things on it.
-15. A piece's weight as packed is never added to a total.
+15. A piece's weight as packed is never added to a list's total or the whole load's, nor to a weight
+    that already includes it.
+16. With `--heavy`, every piece that's known to be over the limit is named exactly once in the block
+    of heavy pieces, and nothing else is.
+17. The rest of the report is the same with or without `--heavy`.
+18. The block of heavy pieces is the same with or without `--split`.
 
 ## Other rules
 - Rooms are listed in order of first mention, and spelled as they were there. The list of things with
@@ -36,6 +43,11 @@ None.
   another list. It may be a plain `0 kg`, with a note below.
 - Every container with a gross weight is checked against its recorded parts, even one inside another.
   Rooms make no difference, and a warning's wording is the same when figures are missing.
+- A gross weight that gets a warning counts as recorded for `--heavy` too. So `In all` may be less
+  than a heavy piece inside that container, or if the container isn't heavy, more than the whole load.
+- A piece that's not fully weighed is "perhaps heavy too" even inside a gross weight that's under the
+  limit.
+- If `--heavy` is given twice, the last one counts.
 - An inventory with nothing in it is valid, and weighs 0 kg.
 - Whether a thing may be inside a bad line is checked only once that line is mended.
 - A bad line that's indented with spaces, or not at all, closes containers as a good one would. So a
