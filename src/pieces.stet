@@ -51,7 +51,7 @@ fn summarize(survey: Survey, found: [Size]) -> Pieces {
   }
 }
 
-fn is_piece(survey: Survey, at: Size) -> Bool {
+pub fn is_piece(survey: Survey, at: Size) -> Bool {
   require at < survey.load.entries.size
   claim result == rules.is_piece(survey.load, at)
 

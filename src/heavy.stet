@@ -1,0 +1,34 @@
+// Finds the pieces that are too heavy for one person, and what they weigh together.
+import ./pieces
+import ./surveying { Survey }
+import ./weight { Grams, Total }
+
+pub data Heavy {
+  // Positions in the inventory's entries, in the file's order.
+  pieces: List<Size> = [],
+  together: Total = Total {},
+  // How many of the other pieces are not fully weighed.
+  perhaps: Int = 0,
+}
+
+pub fn find(survey: Survey, limit: Grams) -> Heavy {
+  // For each entry, `is_counted` has whether `together` includes its weight.
+  var found = Heavy {}, is_counted = List<Bool>()
+  for at, packed in survey.full_weights {
+    is_piece = pieces.is_piece(survey, at)
+    is_heavy = is_piece and packed.grams > limit
+    is_in_heavy = survey.load.entries[at].container is some(outer) and is_counted[outer]
+    is_counted.push(is_heavy or is_in_heavy)
+
+    if is_heavy {
+      found.pieces.push(at)
+
+      // A weight as packed has everything inside, so adding an inner piece would count it twice.
+      if not is_in_heavy { found.together = found.together.plus(packed) }
+    } else if is_piece and packed.missing != 0 {
+      found.perhaps += 1
+    }
+  }
+
+  found
+}
