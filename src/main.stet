@@ -1,6 +1,7 @@
-// unload [--split] [FILE]
+// unload [--split] [--heavy WEIGHT] [FILE]
 import cli
 import io
+import ./heavy { Limit }
 import ./inventory { Inventory }
 import ./reader { Reader }
 import ./report
@@ -10,9 +11,11 @@ import ./weighing { Mode }
 data Options {
   file: cli.FileOrDash?,  // the inventory, or standard input if it's - or left out
   split: Bool,  // count a weighed container's contents in their own rooms, and the pieces to carry
+  // also list the pieces that weigh more than this, such as 25kg or "22.5 kg"; the last one counts
+  heavy: List<Limit>,
 }
 
-Options is cli.Cli { file as "FILE" }
+Options is cli.Cli { file as "FILE", heavy as "--heavy WEIGHT" }
 
 fn read_inventory(path: Path?) -> Inventory {
   var input = Reader.new()
@@ -22,11 +25,11 @@ fn read_inventory(path: Path?) -> Inventory {
 
 fn main() -> u8 {
   // An inventory that breaks the format gives no lists, and any other gives its own.
-  claim before report.write(listed, _, _) {
+  claim before report.write(listed, _, _, _) {
     last Reader.finish returned accepted and identical(accepted, listed)
   }
 
-  claim before report.write(_, chosen, _) {
+  claim before report.write(_, chosen, _, _) {
     last cli.read<Options> returned given and given.split == (chosen == :split)
   }
 
@@ -48,7 +51,10 @@ fn main() -> u8 {
   }
 
   mode: Mode = if options.split { :split } else { :whole }
-  io.with_stdout(add => report.write(load, mode, line => add("{line}\n"))) catch e {
+
+  // This is a List so that a bad weight is refused even if a good one follows it.
+  limit = options.heavy.last()?.grams
+  io.with_stdout(add => report.write(load, mode, limit, line => add("{line}\n"))) catch e {
     return io.report(101, "unload: the output is incomplete: {e}")
   }
 

@@ -148,9 +148,84 @@ test "a bad weight in a weighed crate is a violation with --split too" with scen
   })
 }
 
-test "--help explains --split" with scenarios {
+test "--heavy comes before or after the file" with scenarios {
+  move = """
+    item Piano | room = Lounge | weight = 210 kg
+    item Wardrobe | room = Bedroom
+    carton Books | empty = 1 kg
+      item Encyclopedia | weight = 29 kg
+      item Diary
+    item Stool | room = Lounge | weight = 4 kg
+
+    """
+  stdout = """
+    Room: Lounge
+      line  counted  what
+         1   210 kg  item Piano
+         6     4 kg  item Stool
+      Total: 214 kg
+
+    Room: Bedroom
+      line  counted  what
+         2  missing  item Wardrobe
+      Total: at least 0 kg (incomplete: 1 weight missing)
+
+    No room
+      line  counted  what
+         3     1 kg  carton Books  [empty weight; with contents at least 30 kg (incomplete: 1 weight missing)]
+         4    29 kg    item Encyclopedia
+         5  missing    item Diary
+      Total: at least 30 kg (incomplete: 1 weight missing)
+
+    Whole load: 5 items, 1 carton, 0 crates
+    Total: at least 244 kg (incomplete: 2 weights missing)
+
+    Heavy pieces, over 25 kg:
+      line 1: item Piano, 210 kg, to Lounge
+      line 3: carton Books, at least 30 kg, no room
+      In all: 2 pieces, at least 240 kg (incomplete: 1 weight missing)
+      Not fully weighed, so perhaps heavy too: 1 piece
+
+    """
+  command = each("--heavy 25kg", "--heavy 25kg move.txt", "move.txt --heavy '25.0 kg'")
   with_tool(() => {
-    expect run_command("--help").stdout.contains("--split  count a weighed container's contents")
+    write_file("move.txt", move)
+    expect run_command(command, input: move) == CommandResult { stdout }
+  })
+}
+
+test "a missing or bad weight for --heavy exits with 2, and gives no report" with scenarios {
+  given = each(
+    "",
+    "''",
+    "25",
+    "25 kg",
+    "25lb",
+    "-1kg",
+    "1.2345kg",
+    "9223372036854776kg",
+    "in",
+    "--split",
+    "x --heavy 2kg",
+  )
+  with_tool(() => {
+    ran = run_command("--heavy {given}", input: lamp)
+    expect ran.exit_code == 2 and ran.stdout == "" and ran.stderr.contains("--heavy")
+  })
+}
+
+test "the last --heavy counts" with scenarios {
+  with_tool(() => {
+    expect run_command("--heavy 1kg in --heavy 2kg").stdout
+      == "{lamp_report}\nHeavy pieces, over 2 kg:\n  In all: 0 pieces, 0 kg\n"
+  })
+}
+
+test "--help explains --split and --heavy" with scenarios {
+  with_tool(() => {
+    help = run_command("--help").stdout
+    expect help.contains("--split         count a weighed container's contents")
+    expect help.contains("--heavy WEIGHT  also list the pieces that weigh more than this")
   })
 }
 
@@ -160,7 +235,7 @@ test "violations are reported, and no list is printed" with scenarios {
     unload: line 4: the crate has no name
 
     """
-  command = each("", "--split")
+  command = each("", "--split", "--heavy 25kg")
   with_tool(() => {
     expect run_command(command, input: "{lamp}  item Bulb\n\ncrate\n")
       == CommandResult { exit_code: 1, stderr }

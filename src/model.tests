@@ -212,6 +212,7 @@ fn expect_agreement(steps: [Step], splits: Bool) {
   report.write(
     read_inventory(sample.lines.join("\n")),
     if splits { :split } else { :whole },
+    none,
     line => printed.push(line),
   )
   expect printed == expected

@@ -1,5 +1,6 @@
 // Writes the unloading lists for people to read.
 import ./crossings { Crossings }
+import ./heavy
 import ./inventory { Entry, Inventory }
 import ./pieces
 import ./rules { Measure }
@@ -7,12 +8,13 @@ import ./surveying { Survey }
 import ./unloading { Plan, Row }
 import ./warnings { Warning }
 import ./weighing { Mode, Share }
-import ./weight { Total }
+import ./weight { Grams, Total }
 import ./wording { Widths }
 
 type Report {
   load: read Inventory,
   mode: Mode,
+  heavy_limit: Grams?,
   survey: Survey,
   plan: Plan,
   crossings: Crossings,
@@ -29,11 +31,11 @@ type Report {
   claim warnings.are_warnings_for(@load, @warnings)
 
 // Passes the report to `print`, a line at a time.
-pub fn write<E>(load: Inventory, mode: Mode, print: fn(Str) fails E) {
+pub fn write<E>(load: Inventory, mode: Mode, heavy_limit: Grams?, print: fn(Str) fails E) {
   claim before Report.write(report, _) { identical(report.load, load) and report.mode == mode }
   claim if succeeds { Report.write.calls.size == 1 and Report.write returned _ }
 
-  Report.new(load, mode).write(print)
+  Report.new(load, mode, heavy_limit).write(print)
 }
 
 fn Report.write<E>(self, print: fn(Str) fails E) {
@@ -54,6 +56,7 @@ fn Report.write<E>(self, print: fn(Str) fails E) {
 
   say("Whole load: {census(@load)}", print)
   say("Total: {@plan.total.describe()}", print)
+  @write_heavy(print)
   @write_warnings(print)
 }
 
@@ -95,6 +98,32 @@ fn Report.row_line(self, row: Row) -> Text {
   @columns("{line_number}", counted_cell(@load, row.share), @describe(row))
 }
 
+fn Report.write_heavy<E>(self, print: fn(Str) fails E) {
+  limit = @heavy_limit else return
+  found = heavy.find(@survey, limit)
+  say("", print)
+  say("Heavy pieces, over {weight.text(limit)}:", print)
+  for at in found.pieces { say(@heavy_line(at), print) }
+
+  count = found.pieces.size.with_noun("piece", "pieces")
+  say("  In all: {count}, {found.together.describe()}", print)
+  if found.perhaps > 0 {
+    others = found.perhaps.with_noun("piece", "pieces")
+    say("  Not fully weighed, so perhaps heavy too: {others}", print)
+  }
+}
+
+fn Report.heavy_line(self, at: Size) -> Text {
+  entry = @load.entries[at]
+  room = if @load.rooms.get(@survey.destinations[at]) is some(name) {
+    "to {name}"
+  } else {
+    "no room"
+  }
+
+  "  line {entry.line_number}: {label(entry)}, {@packed_weight(at)}, {room}"
+}
+
 fn Report.write_warnings<E>(self, print: fn(Str) fails E) {
   claim before say(line, _) {
     wording.warning_lines(@load).get(say.calls.size) == line.bytes
@@ -117,7 +146,7 @@ fn warning_line(load: Inventory, warning: Warning) -> Text {
     + "{weight.text(warning.gross)}, but its recorded parts come to {weight.text(warning.parts)}."
 }
 
-fn Report.new(load: Inventory, mode: Mode) -> Report {
+fn Report.new(load: Inventory, mode: Mode, heavy_limit: Grams?) -> Report {
   survey = Survey.new(load)
   plan = unloading.plan(survey, mode)
   var line_width = "line".size, counted_width = "counted".size
@@ -131,6 +160,7 @@ fn Report.new(load: Inventory, mode: Mode) -> Report {
   Report {
     load,
     mode,
+    heavy_limit,
     plan,
     crossings: crossings.find(survey, mode),
     warnings: warnings.find(survey),
@@ -177,10 +207,13 @@ fn Report.heaviest_line(self, at: Size) -> Text {
   claim result == wording.heaviest_line(@load, at)
 
   entry = @load.entries[at]
+  "  Heaviest known: {label(entry)} on line {entry.line_number}, {@packed_weight(at)} as packed"
+}
+
+fn Report.packed_weight(self, at: Size) -> Text {
   packed = @survey.full_weights[at]
   at_least = if packed.missing != 0 { "at least " } else { "" }
-  "  Heaviest known: {label(entry)} on line {entry.line_number}, "
-    + "{at_least}{weight.text(packed.grams)} as packed"
+  "{at_least}{weight.text(packed.grams)}"
 }
 
 fn Report.columns(self, line: Str, counted: Str, what: Str) -> Text {

@@ -1,8 +1,8 @@
 import ./helpers { read_inventory }
 
-fn report_on(text: Str, mode: Mode = :whole) -> Text {
+fn report_on(text: Str, mode: Mode = :whole, heavy_limit: Grams? = none) -> Text {
   var lines = List<Text>()
-  write(read_inventory(text), mode, line => lines.push(line))
+  write(read_inventory(text), mode, heavy_limit, line => lines.push(line))
   lines.join("\n")
 }
 
@@ -554,5 +554,162 @@ test "a rest may be 0 kg, and a thing that returns to an outer container's room 
 
     Whole load: 3 items, 2 cartons, 1 crate
     Total: 11.702 kg
+    """
+}
+
+test "a heavy piece's room is spelled as in its heading, and exactly the limit isn't heavy" {
+  text = """
+    item Desk | room = Tom's room | weight = 22.5 kg
+    item Washer | room = Kitchen | weight = 71 kg
+    item Chest | room = TOM’S ROOM | weight = 22.501 kg
+    """
+  expect report_on(text, :whole, 22_500) == """
+    Room: Tom's room
+      line    counted  what
+         1    22.5 kg  item Desk
+         3  22.501 kg  item Chest
+      Total: 45.001 kg
+
+    Room: Kitchen
+      line    counted  what
+         2      71 kg  item Washer
+      Total: 71 kg
+
+    Whole load: 3 items, 0 cartons, 0 crates
+    Total: 116.001 kg
+
+    Heavy pieces, over 22.5 kg:
+      line 2: item Washer, 71 kg, to Kitchen
+      line 3: item Chest, 22.501 kg, to Tom's room
+      In all: 2 pieces, 93.501 kg
+    """
+}
+
+test "a heavy container is one piece, with its weight as packed" {
+  text = """
+    crate Tools | room = Garage | gross = 95 kg
+      item Anvil | weight = 50 kg
+      carton Bits
+        item Drill
+    carton Records | room = Lounge | empty = 1 kg
+      item Jazz | weight = 13 kg
+      item Opera | weight = 12 kg
+    """
+  expect report_on(text, :whole, 25_000) == """
+    Room: Garage
+      line    counted  what
+         1      95 kg  crate Tools  [gross weight]
+         2  in line 1    item Anvil  [weighs 50 kg]
+         3  in line 1    carton Bits  [with contents at least 0 kg (incomplete: 2 weights missing)]
+         4  in line 1      item Drill
+      Total: 95 kg
+
+    Room: Lounge
+      line    counted  what
+         5       1 kg  carton Records  [empty weight; with contents 26 kg]
+         6      13 kg    item Jazz
+         7      12 kg    item Opera
+      Total: 26 kg
+
+    Whole load: 4 items, 2 cartons, 1 crate
+    Total: 121 kg
+
+    Heavy pieces, over 25 kg:
+      line 1: crate Tools, 95 kg, to Garage
+      line 5: carton Records, 26 kg, to Lounge
+      In all: 2 pieces, 121 kg
+    """
+}
+
+test "a split container is as heavy as it's packed" {
+  text = """
+    crate C1 | room = Kitchen | gross = 42.5 kg
+      item Skillet | weight = 2.1 kg
+      item Lamp | room = Study | weight = 2 kg
+    item Bicycle | weight = 11 kg
+    """
+  expect report_on(text, :split, 25_000) == """
+    Room: Kitchen
+      line  counted  what
+         1  38.4 kg  crate C1  [rest of gross weight 42.5 kg; holds things for other lists]
+         2   2.1 kg    item Skillet
+      Total: 40.5 kg
+      To carry: 1 piece
+      Heaviest known: crate C1 on line 1, 42.5 kg as packed
+
+    Room: Study
+      line  counted  what
+         3     2 kg  item Lamp  [take from crate C1 on line 1]
+      Total: 2 kg
+      To carry: 1 piece
+      Heaviest known: item Lamp on line 3, 2 kg as packed
+
+    No room
+      line  counted  what
+         4    11 kg  item Bicycle
+      Total: 11 kg
+      To carry: 1 piece
+      Heaviest known: item Bicycle on line 4, 11 kg as packed
+
+    Whole load: 3 items, 0 cartons, 1 crate
+    Total: 53.5 kg
+
+    Heavy pieces, over 25 kg:
+      line 1: crate C1, 42.5 kg, to Kitchen
+      In all: 1 piece, 42.5 kg
+    """
+}
+
+test "with no heavy pieces, those that aren't fully weighed are still counted" {
+  text = """
+    carton Odds | room = Hall
+      item Clock | weight = 25 kg
+    item Ladder
+    item Rug | room = Hall | weight = 5 kg
+    """
+  expect report_on(text, :whole, 25_000) == """
+    Room: Hall
+      line  counted  what
+         1  missing  carton Odds  [empty weight; with contents at least 25 kg (incomplete: 1 weight missing)]
+         2    25 kg    item Clock
+         4     5 kg  item Rug
+      Total: at least 30 kg (incomplete: 1 weight missing)
+
+    No room
+      line  counted  what
+         3  missing  item Ladder
+      Total: at least 0 kg (incomplete: 1 weight missing)
+
+    Whole load: 3 items, 1 carton, 0 crates
+    Total: at least 30 kg (incomplete: 2 weights missing)
+
+    Heavy pieces, over 25 kg:
+      In all: 0 pieces, 0 kg
+      Not fully weighed, so perhaps heavy too: 2 pieces
+    """
+}
+
+test "the heavy pieces come before the warnings" {
+  text = """
+    carton Short | room = Study | empty = 0.5 kg | gross = 3 kg
+      item Atlas | weight = 3 kg
+    item Balloon | room = Study | weight = 0 kg
+    """
+  expect report_on(text, :whole, 0) == """
+    Room: Study
+      line    counted  what
+         1       3 kg  carton Short  [gross weight]
+         2  in line 1    item Atlas  [weighs 3 kg]
+         3       0 kg  item Balloon
+      Total: 3 kg
+
+    Whole load: 2 items, 1 carton, 0 crates
+    Total: 3 kg
+
+    Heavy pieces, over 0 kg:
+      line 1: carton Short, 3 kg, to Study
+      In all: 1 piece, 3 kg
+
+    Check line 1: carton Short has a gross weight of 3 kg, but its recorded parts come to 3.5 kg.
     """
 }

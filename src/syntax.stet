@@ -226,3 +226,8 @@ fn parse_field(written: Str) -> (Field, Str) {
 fn parse_weight(value: Str) -> Grams {
   weight.parse(value) catch problem { fail Problem.bad_weight(value, problem) }
 }
+
+// Reads a weight by itself, which may be written in just the ways that a field's value may.
+pub fn read_weight(text: Str) -> Grams? {
+  weight.parse(tidy(clean_text(text))) catch _ { none }
+}

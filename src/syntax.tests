@@ -114,3 +114,16 @@ test "a control character or a direction mark is refused, and its neighbors aren
     expect (code, scan("item a{char}b") is :miswritten(0, :control_character)) == (code, is_refused)
   }
 }
+
+test "a weight by itself is read as it is in a field" {
+  start = each("", " ", "\u{a0}", "\u{200b}", "-")
+  gap = each("", " ", " \t ", "\u{202f}", "\u{200b}", "\r", "\u{2028}")
+  written = "{start}22.50{gap}{each("kg", "kg ", "KG", "")}"
+  in_field = if scan("item a | weight = {written}") is :written(_, thing) {
+    thing.own
+  } else {
+    none
+  }
+
+  expect read_weight(written) == in_field
+}
