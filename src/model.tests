@@ -43,7 +43,7 @@ data Expected {
   piece: Piece?,
 }
 
-data Piece { name: Text, grams: Int, is_incomplete: Bool }
+data Piece { label: Text, line_number: Int, grams: Int, is_incomplete: Bool }
 
 fn holds_another_room(thing: Packed, room: Int?) -> Bool {
   thing.contents.any(
@@ -70,7 +70,7 @@ fn weight_note(thing: Packed, is_included: Bool, is_split: Bool) -> Text? {
 
 fn as_packed(thing: Packed, label: Str) -> Piece {
   (grams, missing) = weigh([thing])
-  Piece { name: "{label} on line {thing.line_number}", grams, is_incomplete: missing > 0 }
+  Piece { label, line_number: thing.line_number, grams, is_incomplete: missing > 0 }
 }
 
 // `around` has the containers that these things are in, outermost first.
@@ -133,8 +133,44 @@ fn add_pieces(pieces: [Piece], edit lines: List<Text>) {
     piece => piece.grams > 0 and pieces.all(other => other.grams <= piece.grams)
   ) else return
 
-  figure = (if heaviest.is_incomplete { "at least " } else { "" }) + kilograms(heaviest.grams)
-  lines.push("  Heaviest known: {heaviest.name}, {figure} as packed")
+  name = "{heaviest.label} on line {heaviest.line_number}"
+  lines.push("  Heaviest known: {name}, {packed_figure(heaviest)} as packed")
+}
+
+fn packed_figure(piece: Piece) -> Text {
+  (if piece.is_incomplete { "at least " } else { "" }) + kilograms(piece.grams)
+}
+
+// What would go on the scales if the things on these lines were put there, just as they're packed.
+fn lifted(things: [Packed], line_numbers: [Int]) -> List<Packed> {
+  things.flat_map(thing => if line_numbers.has(thing.line_number) {
+    [thing]
+  } else {
+    lifted(thing.contents, line_numbers)
+  })
+}
+
+fn add_heavy(things: [Packed], rows: [Expected], limit: Int, edit lines: List<Text>) {
+  lines.append(["", "Heavy pieces, over {kilograms(limit)}:"])
+  var named = List<Int>(), others = 0
+  for row in rows {
+    piece = row.piece else continue
+    if piece.grams > limit {
+      heading =
+        rows.filter_map(each => each.spelling).first_where(each => row.room == each.room)?.shown
+      room = if heading is some(shown) { "to {shown}" } else { "no room" }
+      lines.push("  line {row.line_number}: {piece.label}, {packed_figure(piece)}, {room}")
+      named.push(row.line_number)
+    } else if piece.is_incomplete {
+      others += 1
+    }
+  }
+
+  (grams, missing) = weigh(lifted(things, named))
+  lines.push("  In all: {counted_noun(named.size, "piece")}, {total_text(grams, missing)}")
+  if others > 0 {
+    lines.push("  Not fully weighed, so perhaps heavy too: {counted_noun(others, "piece")}")
+  }
 }
 
 fn add_list(heading: Str, room: Int?, all: [Expected], splits: Bool, edit lines: List<Text>) {
@@ -186,7 +222,7 @@ fn warnings_on(things: [Packed]) -> List<Text> {
   lines
 }
 
-fn expect_agreement(steps: [Step], splits: Bool) {
+fn expect_agreement(steps: [Step], splits: Bool, limit: Figure? = none) {
   sample = Sample.new(steps)
   var rows = List<Expected>(), around = List<Outer>()
   walk(sample.things, splits, edit around, edit rows)
@@ -204,6 +240,7 @@ fn expect_agreement(steps: [Step], splits: Bool) {
   expected.push("Whole load: {census.join(", ")}")
   (grams, missing) = weigh(sample.things)
   expected.push("Total: {total_text(grams, missing)}")
+  if limit is some(most) { add_heavy(sample.things, rows, most, edit expected) }
   warnings = warnings_on(sample.things)
   if not warnings.is_empty() { expected.push("") }
   expected.append(warnings)
@@ -212,7 +249,7 @@ fn expect_agreement(steps: [Step], splits: Bool) {
   report.write(
     read_inventory(sample.lines.join("\n")),
     if splits { :split } else { :whole },
-    none,
+    limit,
     line => printed.push(line),
   )
   expect printed == expected
@@ -223,6 +260,14 @@ test "the report agrees with the model" (steps: List<Step>) { expect_agreement(s
 
 test "the report agrees with the model, with --split" (steps: List<Step>) {
   expect_agreement(steps, true)
+}
+
+test "the report agrees with the model, with --heavy" (
+  steps: List<Step>,
+  splits: Bool,
+  limit: Figure,
+) {
+  expect_agreement(steps, splits, limit)
 }
 
 // Each way to fill in a line from these figures, with one of two rooms or none.
@@ -243,6 +288,19 @@ test "every small nest of three containers and an item agrees with the model, wi
           [:open_crate(outer), :open_crate(middle), :open_carton(inner), :add_item(item)],
           true,
         )
+      }
+    }
+  }
+}
+
+// Here pieces are often just at the limit, or in a heavy piece with a light one between.
+test "every small nest of two containers and an item agrees with the model, with --heavy" {
+  outer = Details.plain(:attic, each(none, some(1)), each(none, some(1), some(4)))
+  splits = each(false, true)
+  for inner in choices([none, 1], [none, 1, 3]) {
+    for item in choices([none, 1, 2], [none]) {
+      for limit in 0..=2 {
+        expect_agreement([:open_crate(outer), :open_carton(inner), :add_item(item)], splits, limit)
       }
     }
   }

@@ -39,7 +39,23 @@ expect_equal "$(awk '/^  Total:/ { sum += $2 } END { printf "%.2f", sum }' out)"
   'totals with --split'
 expect_equal "$(tail -n 1 out)" 'Total: 1643750 kg' 'last line with --split'
 
-# The same inventory, with each gross weight mistyped. They count as recorded, and get warnings.
+# With --heavy, each hall item is a piece in a heavy crate, so together they weigh what the load does.
+# The lines before the block are as they were.
+mv out without
+"$PROGRAM" --split large --heavy 1kg > out
+expect_equal "$(grep -c '^  line [0-9]*: ' out)" 20000 'heavy pieces'
+expect_line out '  line 999902: item I0, 1.25 kg, to Hall'
+expect_equal "$(tail -n 1 out)" '  In all: 20,000 pieces, 1643750 kg' 'last line with --heavy'
+head -n "$(($(wc -l < out) - 20003))" out | cmp - without
+
+# A million pieces, of which half are heavy and the others have no weight.
+awk 'BEGIN { for (n = 0; n < 500000; n++) print "item Safe | weight = 30 kg\nitem Lamp" }' |
+  "$PROGRAM" --heavy 25kg > out
+expect_equal "$(grep -c '^  line [0-9]*: item Safe, 30 kg, no room$' out)" 500000 'heavy safes'
+expect_line out '  In all: 500,000 pieces, 15000000 kg'
+expect_line out '  Not fully weighed, so perhaps heavy too: 500,000 pieces'
+
+# The first inventory, with each gross weight mistyped. They count as recorded, and get warnings.
 sed 's/gross = 200 kg/gross = 20 kg/' large | "$PROGRAM" > out
 expect_line out 'Total: 743750 kg'
 expect_equal "$(grep -c '^Check line' out)" 5000 warnings
