@@ -1,5 +1,6 @@
 // Finds the pieces that are too heavy for one person, and what they weigh together.
 import ./pieces
+import ./rules { Measure }
 import ./surveying { Survey }
 import ./syntax
 import ./weight { Grams, Total }
@@ -26,9 +27,34 @@ pub data Heavy {
 }
 
 pub fn find(survey: Survey, limit: Grams) -> Heavy {
+  claim result.pieces == rules.heavy_pieces(survey.load, limit)
+  claim result.perhaps == rules.perhaps_heavy(survey.load, limit, survey.load.entries.size)
+  claim every measure: Measure {
+    rules.of_total(result.together, measure)
+      == rules.heavy_total(survey.load, limit, survey.load.entries.size, measure)
+  }
+
+  // No piece that's known to be over the limit is missed or named twice, and nothing else is named.
+  claim every at in 0..survey.load.entries.size {
+    result.pieces.count(named => named == at)
+      == if rules.is_heavy(survey.load, limit, at) { 1 } else { 0 }
+  }
+
   // For each entry, `is_counted` has whether `together` includes its weight.
   var found = Heavy {}, is_counted = List<Bool>()
   for at, packed in survey.full_weights {
+    invariant every done, counted in is_counted {
+      counted
+        == (rules.is_heavy(survey.load, limit, done) or rules.is_in_heavy(survey.load, limit, done))
+    }
+
+    invariant found.pieces
+      == range_list(0, at).filter(done => rules.is_heavy(survey.load, limit, done))
+    invariant found.perhaps == rules.perhaps_heavy(survey.load, limit, at)
+    invariant every measure: Measure {
+      rules.of_total(found.together, measure) == rules.heavy_total(survey.load, limit, at, measure)
+    }
+
     is_piece = pieces.is_piece(survey, at)
     is_heavy = is_piece and packed.grams > limit
     is_in_heavy = survey.load.entries[at].container is some(outer) and is_counted[outer]

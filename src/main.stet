@@ -29,8 +29,10 @@ fn main() -> u8 {
     last Reader.finish returned accepted and identical(accepted, listed)
   }
 
-  claim before report.write(_, chosen, _, _) {
-    last cli.read<Options> returned given and given.split == (chosen == :split)
+  claim before report.write(_, chosen, heavy_limit, _) {
+    last cli.read<Options> returned given
+      and given.split == (chosen == :split)
+      and given.heavy.last()?.grams == heavy_limit
   }
 
   claim (Reader.finish failed _) == (result == 1)

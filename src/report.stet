@@ -32,7 +32,10 @@ type Report {
 
 // Passes the report to `print`, a line at a time.
 pub fn write<E>(load: Inventory, mode: Mode, heavy_limit: Grams?, print: fn(Str) fails E) {
-  claim before Report.write(report, _) { identical(report.load, load) and report.mode == mode }
+  claim before Report.write(report, _) {
+    identical(report.load, load) and report.mode == mode and report.heavy_limit == heavy_limit
+  }
+
   claim if succeeds { Report.write.calls.size == 1 and Report.write returned _ }
 
   Report.new(load, mode, heavy_limit).write(print)
@@ -41,10 +44,12 @@ pub fn write<E>(load: Inventory, mode: Mode, heavy_limit: Grams?, print: fn(Str)
 fn Report.write<E>(self, print: fn(Str) fails E) {
   // Each line is the next one that's due, and none is left out.
   claim before say(line, _) {
-    wording.report(@load, @mode, @widths).get(say.calls.size) == line.bytes
+    wording.report(@load, @mode, @heavy_limit, @widths).get(say.calls.size) == line.bytes
   }
 
-  claim if succeeds { say.calls.size == wording.report(@load, @mode, @widths).size }
+  claim if succeeds {
+    say.calls.size == wording.report(@load, @mode, @heavy_limit, @widths).size
+  }
 
   for at in 0..@plan.lists.size {
     invariant say.calls.size == wording.lists(@load, @mode, @widths, at).size
@@ -99,6 +104,14 @@ fn Report.row_line(self, row: Row) -> Text {
 }
 
 fn Report.write_heavy<E>(self, print: fn(Str) fails E) {
+  claim before say(line, _) {
+    wording.heavy_lines(@load, @heavy_limit).get(say.calls.size) == line.bytes
+  }
+
+  claim if succeeds {
+    say.calls.size == wording.heavy_lines(@load, @heavy_limit).size
+  }
+
   limit = @heavy_limit else return
   found = heavy.find(@survey, limit)
   say("", print)
@@ -114,6 +127,8 @@ fn Report.write_heavy<E>(self, print: fn(Str) fails E) {
 }
 
 fn Report.heavy_line(self, at: Size) -> Text {
+  claim result == wording.heavy_line(@load, at)
+
   entry = @load.entries[at]
   room = if @load.rooms.get(@survey.destinations[at]) is some(name) {
     "to {name}"
@@ -211,6 +226,8 @@ fn Report.heaviest_line(self, at: Size) -> Text {
 }
 
 fn Report.packed_weight(self, at: Size) -> Text {
+  claim result == wording.packed_weight(@load, at)
+
   packed = @survey.full_weights[at]
   at_least = if packed.missing != 0 { "at least " } else { "" }
   "{at_least}{weight.text(packed.grams)}"

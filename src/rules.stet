@@ -234,3 +234,37 @@ pub spec fn heaviest(load: Inventory, among: [Int]) -> Int? {
     }
   )
 }
+
+pub spec fn is_heavy(load: Inventory, limit: Int, at: Int) -> Bool {
+  is_piece(load, at) and full_weight(load, at, :known_grams) > limit
+}
+
+// The heavy pieces, in the file's order.
+pub spec fn heavy_pieces(load: Inventory, limit: Int) -> [Int] {
+  range_list(0, load.entries.size).filter(at => is_heavy(load, limit, at))
+}
+
+// Whether some container around an entry, at any depth, is a heavy piece.
+pub spec fn is_in_heavy(load: Inventory, limit: Int, at: Int) -> Bool {
+  decreases max(at, 0)
+
+  outer = load.entries.get(at)?.container else return false
+  is_heavy(load, limit, outer) or is_in_heavy(load, limit, outer)
+}
+
+// What the heavy pieces among the first `count` entries weigh together. One that's in another is
+// part of that one's weight.
+pub spec fn heavy_total(load: Inventory, limit: Int, count: Int, measure: Measure) -> Int {
+  range_list(0, count).sum(at => if is_heavy(load, limit, at) and not is_in_heavy(load, limit, at) {
+    full_weight(load, at, measure)
+  } else {
+    0
+  })
+}
+
+// How many of the first `count` entries are pieces that are neither heavy nor fully weighed.
+pub spec fn perhaps_heavy(load: Inventory, limit: Int, count: Int) -> Int {
+  range_list(0, count).count(
+    at => is_piece(load, at) and not is_heavy(load, limit, at) and not is_fully_weighed(load, at)
+  )
+}

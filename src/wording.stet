@@ -3,7 +3,7 @@
 import ./inventory { Inventory }
 import ./rules { destination, is_included }
 import ./weighing { Mode }
-import ./weight { counted_noun, spelled, spelled_total }
+import ./weight { Grams, counted_noun, spelled, spelled_total }
 
 // The `counted` cell of an entry's row.
 pub spec fn counted(load: Inventory, mode: Mode, at: Int) -> [u8] {
@@ -105,15 +105,18 @@ pub spec fn caveats(load: Inventory, mode: Mode, list: Int) -> [[u8]] {
   notes
 }
 
-pub spec fn heaviest_line(load: Inventory, at: Int) -> [u8] {
+pub spec fn packed_weight(load: Inventory, at: Int) -> [u8] {
   at_least: [u8] = if rules.is_fully_weighed(load, at) { "" } else { "at least " }
+  at_least + spelled(rules.full_weight(load, at, :known_grams))
+}
+
+pub spec fn heaviest_line(load: Inventory, at: Int) -> [u8] {
   "  Heaviest known: "
     + label(load, at)
     + " on line "
     + line_of(load, at)
     + ", "
-    + at_least
-    + spelled(rules.full_weight(load, at, :known_grams))
+    + packed_weight(load, at)
     + " as packed"
 }
 
@@ -178,6 +181,41 @@ pub spec fn load_total(load: Inventory) -> [u8] {
   )
 }
 
+pub spec fn heavy_line(load: Inventory, at: Int) -> [u8] {
+  room: [u8] = if load.rooms.get(destination(load, at)) is some(name) {
+    "to " + name
+  } else {
+    "no room"
+  }
+
+  "  line "
+    + line_of(load, at)
+    + ": "
+    + label(load, at)
+    + ", "
+    + packed_weight(load, at)
+    + ", "
+    + room
+}
+
+// The block that --heavy adds. It doesn't depend on the mode.
+pub spec fn heavy_lines(load: Inventory, heavy_limit: Grams?) -> [[u8]] {
+  limit = heavy_limit else return []
+  heavy = rules.heavy_pieces(load, limit)
+  together = spelled_total(
+    rules.heavy_total(load, limit, load.entries.size, :known_grams),
+    rules.heavy_total(load, limit, load.entries.size, :missing_figures),
+  )
+
+  lines = ["", "Heavy pieces, over " + spelled(limit) + ":"]
+    + heavy.map(at => heavy_line(load, at))
+    + ["  In all: " + counted_noun(heavy.size, "piece") + ", " + together]
+
+  others = rules.perhaps_heavy(load, limit, load.entries.size)
+  if others == 0 { return lines }
+  lines + ["  Not fully weighed, so perhaps heavy too: " + counted_noun(others, "piece")]
+}
+
 pub spec fn warning(load: Inventory, at: Int) -> [u8] {
   gross = load.entries.get(at)?.gross else return []
   "Check line "
@@ -197,9 +235,11 @@ pub spec fn warning_lines(load: Inventory) -> [[u8]] {
   if warned.size == 0 { [] } else { [""] + warned.map(at => warning(load, at)) }
 }
 
-// Each room's list in turn, then the one for no room, the whole load, and any warnings.
-pub spec fn report(load: Inventory, mode: Mode, widths: Widths) -> [[u8]] {
+// Each room's list in turn, then the one for no room, the whole load, any block of heavy pieces,
+// and any warnings. Nothing but that block depends on the limit.
+pub spec fn report(load: Inventory, mode: Mode, heavy_limit: Grams?, widths: Widths) -> [[u8]] {
   lists(load, mode, widths, load.rooms.size + 1)
     + ["Whole load: " + census(load), load_total(load)]
+    + heavy_lines(load, heavy_limit)
     + warning_lines(load)
 }
