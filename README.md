@@ -7,7 +7,8 @@ Turns a nested moving inventory into an unloading list for each room, with weigh
     tmp/main examples/move.txt
 
 With no file, or with `-`, it reads standard input. Add [`--split`](#what-really-goes-into-each-room)
-for each room's own weight and pieces. The example file is:
+for each room's own weight and pieces, or [`--heavy`](#pieces-that-need-more-than-one-person) for the
+pieces that are over a weight. The example file is:
 
     # A small move
     crate C1 | room = Kitchen | gross = 42.5 kg
@@ -106,6 +107,25 @@ has a known weight above 0 kg.
 
 Which list each thing is on, the whole load's lines and the warnings are the same either way.
 
+## Pieces that need more than one person
+`--heavy WEIGHT`, before or after the file, names every piece whose known weight as packed is more
+than that. Write the weight as in an inventory: `25kg` or `"22.5 kg"`. With `--heavy 10kg`, the
+example's report has this block after the whole load's total, and before any warnings:
+
+    Heavy pieces, over 10 kg:
+      line 2: crate C1, 42.5 kg, to Kitchen
+      line 9: item Bicycle, 11 kg, no room
+      In all: 2 pieces, 53.5 kg
+      Not fully weighed, so perhaps heavy too: 1 piece
+
+Pieces and their weights as packed are as above, and the block is the same with or without `--split`.
+Exactly the limit isn't heavy. A piece's line says `at least` if its weight is incomplete. The last
+line counts the other pieces that are not fully weighed, and is left out if there are none.
+
+**`In all` counts no weight twice.** A heavy piece that's packed in another heavy piece gets its own
+line, and counts as a piece, but its weight is already in the outer one's. So a 100 kg crate that holds
+a 60 kg safe for another room gives `In all: 2 pieces, 100 kg`.
+
 ## Exit codes
 | Code | Meaning |
 |-|-|
@@ -147,10 +167,19 @@ The proofs hold for any input, but say nothing of a run that panics or runs out 
 - With no warnings, each list's total is at least the recorded item weights and empty weights of the
   things on it.
 
+**With `--heavy`** (src/heavy.stet and src/lifting.stet). It's proved that:
+- Every piece that's known to be over the limit is named exactly once, in the file's order, and nothing
+  else is.
+- `In all` weighs just the heavy pieces that are in no other heavy piece. With no warnings, that's
+  never more than the whole load's total, nor less than any one heavy piece.
+
 **The report** (src/wording.stet). It's proved that:
 - Its lines say just what those rules give, in order and with none left out. That covers the rooms,
   the rows, their indentation, "take from", "holds things for other lists", the notes under a
-  total, the pieces to carry and the heaviest of them, and the warnings with their figures.
+  total, the pieces to carry and the heaviest of them, the block of heavy pieces, and the warnings
+  with their figures.
+- `--heavy` adds its block and changes no other line, and `--split` doesn't change that block. That
+  the columns keep their widths is only tested.
 - The warnings come after all the lists and totals. Without `--split`, they change none of them.
 - The N of `in line N` is the outermost weighed container around the thing that stays whole, or if
   they're all split, the nearest. Its gross weight or its rest is counted.
@@ -167,13 +196,15 @@ The proofs hold for any input, but say nothing of a run that panics or runs out 
   is never skipped, and that an indentation is the number of those spaces.
 - Tidying a line's whitespace, and which names count as the same room. The claims use the same
   functions for these as the code does, and suppose that they return.
+- Reading the weight after `--heavy`, and refusing a bad one.
 - The reason that's given for a bad line, and the widths of the report's columns.
 
 The tests compare the whole report with a separate model, on generated inventories that have crates,
-comments, several widths of indentation and several spellings of a room, with and without `--split`,
-and with it on thousands of small nests whose weights often tie. They compare the reported lines with
-another model, on short inventories of good and bad lines and on every one-byte change to a sample.
+comments, several widths of indentation and several spellings of a room, with and without `--split`
+and `--heavy`, and with those on thousands of small nests whose weights often tie. They compare the
+reported lines with another model, on short inventories of good and bad lines and on every one-byte
+change to a sample.
 Which names are one room is tested on every invisible character, on every visible one, and on names
 that mix the differences that FORMAT.md lists with some that it doesn't.
-The built program is run on a million lines, with and without mistakes, warnings or `--split`. Indexes,
-and sums against overflow, are checked at run time.
+The built program is run on a million lines, with and without mistakes, warnings, `--split` or
+`--heavy`. Indexes, and sums against overflow, are checked at run time.
