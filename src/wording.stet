@@ -111,6 +111,8 @@ pub spec fn packed_weight(load: Inventory, at: Int) -> [u8] {
 }
 
 pub spec fn heaviest_line(load: Inventory, at: Int) -> [u8] {
+  opaque
+
   "  Heaviest known: "
     + label(load, at)
     + " on line "
