@@ -97,11 +97,7 @@ proof fn is_in_contents(load: Inventory, at: Int, from: Int) {
     >= full_weight(load, at, :known_grams)
 
   is_not_negative(load, from, from + 1)
-  if from < at {
-    is_in_contents(load, at, from + 1)
-  } else {
-    is_not_negative(load, holder(load, at), at + 1)
-  }
+  if from < at { is_in_contents(load, at, from + 1) }
 }
 
 proof fn is_not_negative(load: Inventory, outer: Int, from: Int) {
