@@ -138,12 +138,12 @@ a 60 kg safe for another room gives `In all: 2 pieces, 100 kg`.
 The proofs hold for any input, but say nothing of a run that panics or runs out of memory.
 
 **Reading** (the rules are stated in src/grammar.stet and src/nesting.stet). It's proved that:
-- A line of clean text that names a thing is well written just when FORMAT.md says so. It then gives
-  its own kind, name, room and figures, exact to the gram.
+- A line's kind, name and fields are accepted exactly when FORMAT.md allows them. They're then read
+  as written, and weights are exact to the gram.
 - Each good line becomes exactly one thing, inside the container that its indentation shows, and no
   thing comes from anywhere else.
-- The bad lines are collected by their numbers, in order, and no other line is. Which lines are bad
-  below another bad line is as NOTES.md says.
+- The bad lines are collected by their numbers, in order, and no other line is. NOTES.md says how a
+  bad line affects the checks on those below it.
 - An inventory with a bad line gives no lists, and exit code 1. Any other is accepted, and never
   gives that code.
 - Every name has a character that's neither whitespace nor invisible.
@@ -162,15 +162,17 @@ The proofs hold for any input, but say nothing of a run that panics or runs out 
   weights put together (src/understatement.stet).
 
 **With `--split`** (src/splitting.stet and src/conservation.stet). It's proved that:
-- Just the containers that are described above are split, and each thing counts as it says there.
+- Containers are split, and each thing is counted, exactly as
+  [described above](#what-really-goes-into-each-room).
 - What a split container and everything inside it count comes to exactly its gross weight.
 - With no warnings, each list's total is at least the recorded item weights and empty weights of the
   things on it.
 
 **With `--heavy`** (src/heavy.stet and src/lifting.stet). It's proved that:
 - Every piece that's known to be over the limit is named exactly once, in the file's order, and nothing
-  else is.
-- `In all` weighs just the heavy pieces that are in no other heavy piece. With no warnings, that's
+  else is. A gross weight is believed even if it gets a warning, so a crate that's mistyped as 21 kg
+  isn't named as over 25 kg, even with a 190 kg piano in it.
+- `In all` adds up just the heavy pieces that are in no other heavy piece. With no warnings, that's
   never more than the whole load's total, nor less than any one heavy piece.
 
 **The report** (src/wording.stet). It's proved that:
@@ -178,31 +180,32 @@ The proofs hold for any input, but say nothing of a run that panics or runs out 
   the rows, their indentation, "take from", "holds things for other lists", the notes under a
   total, the pieces to carry and the heaviest of them, the block of heavy pieces, and the warnings
   with their figures.
-- `--heavy` adds its block and changes no other line, and `--split` doesn't change that block. That
-  the columns keep their widths is only tested.
+- `--heavy` adds its block and changes no other line's words, and `--split` doesn't change that block.
 - The warnings come after all the lists and totals. Without `--split`, they change none of them.
 - The N of `in line N` is the outermost weighed container around the thing that stays whole, or if
   they're all split, the nearest. Its gross weight or its rest is counted.
-- A list's total, or the whole load's, says "incomplete" exactly when a figure that it needs is
-  missing.
+- A list's total, or the whole load's, says "incomplete" exactly when one of its things has no
+  recorded weight and isn't inside a weighed container. That container may be on another list. So even
+  with `--split`, a room's total can leave out an unweighed thing and say only "This leaves out".
 - A printed weight is exact. One that's small enough for the format reads back as the same grams.
 
 **Where the proofs stop.** These are only tested:
-- Splitting the input into lines and passing each to the reader, writing the report's lines and the
-  violations out, and the other exit codes. The proof of the report sees the lines that go through
-  `say` in src/report.stet, as they all do.
-- Which text is clean, which lines are blank or comments, and which are indented with something other
-  than spaces. It's only proved that a line which begins with a letter from a to z, after any spaces,
-  is never skipped, and that an indentation is the number of those spaces.
-- Tidying a line's whitespace, and which names count as the same room. The claims use the same
-  functions for these as the code does, and suppose that they return.
-- Reading the weight after `--heavy`, and refusing a bad one.
+- Reading the command line, including the weight after `--heavy`, and refusing a wrong one.
+- Opening the right file, and passing every one of its lines on to be read.
+- Printing the report and the violations, and exit codes 2 and 101. The proof of the report covers
+  the lines that go through `say` in src/report.stet, as they all do.
+- Refusing a line that isn't UTF-8, holds a forbidden character, or is indented with anything but
+  spaces.
+- Which lines are skipped as blank or as comments. It's only proved that a line which begins with a
+  letter from a to z, after any spaces, is never skipped.
+- Making each run of whitespace one space, and which names count as the same room. The proofs trust
+  the program's own code for both.
 - The reason that's given for a bad line, and the widths of the report's columns.
 
-The tests compare the whole report with a separate model, on generated inventories that have crates,
-comments, several widths of indentation and several spellings of a room, with and without `--split`
-and `--heavy`, and with those on thousands of small nests whose weights often tie. They compare the
-reported lines with another model, on short inventories of good and bad lines and on every one-byte
+The tests compare the whole report with a separate model, with and without `--split` and `--heavy`.
+They use generated inventories that have crates, comments, several widths of indentation and several
+spellings of a room. The two options are also tried on thousands of small nests whose weights often
+tie. Another model checks which lines are reported as bad, on short inventories and on every one-byte
 change to a sample.
 Which names are one room is tested on every invisible character, on every visible one, and on names
 that mix the differences that FORMAT.md lists with some that it doesn't.
