@@ -713,3 +713,105 @@ test "the heavy pieces come before the warnings" {
     Check line 1: carton Short has a gross weight of 3 kg, but its recorded parts come to 3.5 kg.
     """
 }
+
+test "a mistyped gross weight gives no all-clear" {
+  text = """
+    crate LV2 | room = Lounge | gross = 21 kg
+      item Piano | weight = 190 kg
+    """
+  expect report_on(text, :whole, 25_000) == """
+    Room: Lounge
+      line    counted  what
+         1      21 kg  crate LV2  [gross weight]
+         2  in line 1    item Piano  [weighs 190 kg]
+      Total: 21 kg
+
+    Whole load: 1 item, 0 cartons, 1 crate
+    Total: 21 kg
+
+    Heavy pieces, over 25 kg:
+      In all: 0 pieces, 0 kg
+      Gross weight in doubt, so perhaps heavy too: 1 piece
+
+    Check line 1: crate LV2 has a gross weight of 21 kg, but its recorded parts come to 190 kg.
+    """
+}
+
+test "a raised gross weight counts in the parts around it, and exactly the limit isn't in doubt" {
+  text = """
+    crate A | room = Study | empty = 10 kg
+      carton Books | gross = 1.6 kg
+        item Atlases | weight = 16 kg
+      item Globe
+    carton B | room = Hall | gross = 2.5 kg
+      item Tiles | weight = 25 kg
+    crate C | room = Hall | gross = 20 kg
+      carton Tools | gross = 3 kg
+        item Anvil | weight = 30 kg
+    item Mirror | room = Hall
+    """
+  expect report_on(text, :whole, 25_000) == """
+    Room: Study
+      line    counted  what
+         1      10 kg  crate A  [empty weight; with contents at least 11.6 kg (incomplete: 1 weight missing)]
+         2     1.6 kg    carton Books  [gross weight]
+         3  in line 2      item Atlases  [weighs 16 kg]
+         4    missing    item Globe
+      Total: at least 11.6 kg (incomplete: 1 weight missing)
+
+    Room: Hall
+      line    counted  what
+         5     2.5 kg  carton B  [gross weight]
+         6  in line 5    item Tiles  [weighs 25 kg]
+         7      20 kg  crate C  [gross weight]
+         8  in line 7    carton Tools  [gross weight 3 kg]
+         9  in line 7      item Anvil  [weighs 30 kg]
+        10    missing  item Mirror
+      Total: at least 22.5 kg (incomplete: 1 weight missing)
+
+    Whole load: 5 items, 3 cartons, 2 crates
+    Total: at least 34.1 kg (incomplete: 2 weights missing)
+
+    Heavy pieces, over 25 kg:
+      In all: 0 pieces, 0 kg
+      Gross weight in doubt, so perhaps heavy too: 2 pieces
+      Not fully weighed, so perhaps heavy too: 1 piece
+
+    Check line 2: carton Books has a gross weight of 1.6 kg, but its recorded parts come to 16 kg.
+    Check line 5: carton B has a gross weight of 2.5 kg, but its recorded parts come to 25 kg.
+    Check line 8: carton Tools has a gross weight of 3 kg, but its recorded parts come to 30 kg.
+    """
+}
+
+test "a crate in doubt may hold a heavy piece, and one that's not fully weighed" {
+  text = """
+    crate A | room = Kitchen | gross = 10 kg
+      item Safe | room = Study | weight = 60 kg
+      item Lamp | room = Study
+    """
+  expect report_on(text, :whole, 25_000) == """
+    Room: Kitchen
+      line    counted  what
+         1      10 kg  crate A  [gross weight; holds things for other lists]
+      Total: 10 kg
+      This includes 2 things on other lists, weighed with a container on this one.
+
+    Room: Study
+      line    counted  what
+         2  in line 1  item Safe  [weighs 60 kg; take from crate A on line 1]
+         3  in line 1  item Lamp  [take from crate A on line 1]
+      Total: 0 kg
+      This leaves out 2 things above, weighed with a container on another list.
+
+    Whole load: 2 items, 0 cartons, 1 crate
+    Total: 10 kg
+
+    Heavy pieces, over 25 kg:
+      line 2: item Safe, 60 kg, to Study
+      In all: 1 piece, 60 kg
+      Gross weight in doubt, so perhaps heavy too: 1 piece
+      Not fully weighed, so perhaps heavy too: 1 piece
+
+    Check line 1: crate A has a gross weight of 10 kg, but its recorded parts come to 60 kg.
+    """
+}
