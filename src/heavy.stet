@@ -28,7 +28,7 @@ pub data Heavy {
 
 pub fn find(survey: Survey, limit: Grams) -> Heavy {
   claim result.pieces == rules.heavy_pieces(survey.load, limit)
-  claim result.perhaps == rules.perhaps_heavy(survey.load, limit, survey.load.entries.size)
+  claim result.perhaps == rules.pieces_to_weigh(survey.load, limit, survey.load.entries.size)
   claim every measure: Measure {
     rules.of_total(result.together, measure)
       == rules.heavy_total(survey.load, limit, survey.load.entries.size, measure)
@@ -50,7 +50,7 @@ pub fn find(survey: Survey, limit: Grams) -> Heavy {
 
     invariant found.pieces
       == range_list(0, at).filter(done => rules.is_heavy(survey.load, limit, done))
-    invariant found.perhaps == rules.perhaps_heavy(survey.load, limit, at)
+    invariant found.perhaps == rules.pieces_to_weigh(survey.load, limit, at)
     invariant every measure: Measure {
       rules.of_total(found.together, measure) == rules.heavy_total(survey.load, limit, at, measure)
     }

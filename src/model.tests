@@ -43,7 +43,7 @@ data Expected {
   piece: Piece?,
 }
 
-data Piece { label: Text, line_number: Int, grams: Int, is_incomplete: Bool }
+data Piece { label: Text, line_number: Int, grams: Int, raised_grams: Int, is_incomplete: Bool }
 
 fn holds_another_room(thing: Packed, room: Int?) -> Bool {
   thing.contents.any(
@@ -53,6 +53,12 @@ fn holds_another_room(thing: Packed, room: Int?) -> Bool {
 }
 
 fn recorded_parts(thing: Packed) -> Int { (thing.details.own else 0) + weigh(thing.contents).0 }
+
+// What a thing would weigh if no gross weight in it were less than its parts.
+fn raised(thing: Packed) -> Int {
+  parts = (thing.details.own else 0) + thing.contents.sum(inner => raised(inner))
+  if thing.details.gross is some(gross) and gross > parts { gross } else { parts }
+}
 
 fn weight_note(thing: Packed, is_included: Bool, is_split: Bool) -> Text? {
   (grams, missing) = weigh([thing])
@@ -70,7 +76,13 @@ fn weight_note(thing: Packed, is_included: Bool, is_split: Bool) -> Text? {
 
 fn as_packed(thing: Packed, label: Str) -> Piece {
   (grams, missing) = weigh([thing])
-  Piece { label, line_number: thing.line_number, grams, is_incomplete: missing > 0 }
+  Piece {
+    label,
+    line_number: thing.line_number,
+    grams,
+    raised_grams: raised(thing),
+    is_incomplete: missing > 0,
+  }
 }
 
 // `around` has the containers that these things are in, outermost first.
@@ -152,7 +164,7 @@ fn lifted(things: [Packed], line_numbers: [Int]) -> List<Packed> {
 
 fn add_heavy(things: [Packed], rows: [Expected], limit: Int, edit lines: List<Text>) {
   lines.append(["", "Heavy pieces, over {kilograms(limit)}:"])
-  var named = List<Int>(), others = 0
+  var named = List<Int>(), in_doubt = 0, others = 0
   for row in rows {
     piece = row.piece else continue
     if piece.grams > limit {
@@ -161,6 +173,8 @@ fn add_heavy(things: [Packed], rows: [Expected], limit: Int, edit lines: List<Te
       room = if heading is some(shown) { "to {shown}" } else { "no room" }
       lines.push("  line {row.line_number}: {piece.label}, {packed_figure(piece)}, {room}")
       named.push(row.line_number)
+    } else if piece.raised_grams > limit {
+      in_doubt += 1
     } else if piece.is_incomplete {
       others += 1
     }
@@ -168,6 +182,10 @@ fn add_heavy(things: [Packed], rows: [Expected], limit: Int, edit lines: List<Te
 
   (grams, missing) = weigh(lifted(things, named))
   lines.push("  In all: {counted_noun(named.size, "piece")}, {total_text(grams, missing)}")
+  if in_doubt > 0 {
+    lines.push("  Gross weight in doubt, so perhaps heavy too: {counted_noun(in_doubt, "piece")}")
+  }
+
   if others > 0 {
     lines.push("  Not fully weighed, so perhaps heavy too: {counted_noun(others, "piece")}")
   }

@@ -262,9 +262,43 @@ pub spec fn heavy_total(load: Inventory, limit: Int, count: Int, measure: Measur
   })
 }
 
-// How many of the first `count` entries are pieces that are neither heavy nor fully weighed.
-pub spec fn perhaps_heavy(load: Inventory, limit: Int, count: Int) -> Int {
-  range_list(0, count).count(
-    at => is_piece(load, at) and not is_heavy(load, limit, at) and not is_fully_weighed(load, at)
-  )
+// An entry's known weight if each gross weight in it, its own too, were raised to that container's
+// parts where those come to more, from the inside out.
+pub spec fn raised_weight(load: Inventory, at: Int) -> Int {
+  decreases (max(load.entries.size - at, 0), 0)
+
+  entry = load.entries.get(at) else return 0
+  parts = (entry.own else 0) + raised_contents(load, at, at + 1)
+  if entry.gross is some(gross) and gross >= parts { gross } else { parts }
+}
+
+// The raised weights of the entries that are directly in `outer`, from position `from` on.
+pub spec fn raised_contents(load: Inventory, outer: Int, from: Int) -> Int {
+  decreases (max(load.entries.size - from, 0), 1)
+
+  if from >= load.entries.size { return 0 }
+  first = if holder(load, from) == outer { raised_weight(load, from) } else { 0 }
+  first + raised_contents(load, outer, from + 1)
+}
+
+pub spec fn is_in_doubt(load: Inventory, limit: Int, at: Int) -> Bool {
+  is_piece(load, at) and not is_heavy(load, limit, at) and raised_weight(load, at) > limit
+}
+
+// How many of the first `count` entries are counted as "Gross weight in doubt".
+pub spec fn pieces_in_doubt(load: Inventory, limit: Int, count: Int) -> Int {
+  range_list(0, count).count(at => is_in_doubt(load, limit, at))
+}
+
+// Whether an entry is a piece that only its missing figures could make heavy.
+pub spec fn needs_weighing(load: Inventory, limit: Int, at: Int) -> Bool {
+  is_piece(load, at)
+    and not is_heavy(load, limit, at)
+    and not is_in_doubt(load, limit, at)
+    and not is_fully_weighed(load, at)
+}
+
+// How many of the first `count` entries are counted as "Not fully weighed".
+pub spec fn pieces_to_weigh(load: Inventory, limit: Int, count: Int) -> Int {
+  range_list(0, count).count(at => needs_weighing(load, limit, at))
 }

@@ -209,13 +209,17 @@ pub spec fn heavy_lines(load: Inventory, heavy_limit: Grams?) -> [[u8]] {
     rules.heavy_total(load, limit, load.entries.size, :missing_figures),
   )
 
-  lines = ["", "Heavy pieces, over " + spelled(limit) + ":"]
+  ["", "Heavy pieces, over " + spelled(limit) + ":"]
     + heavy.map(at => heavy_line(load, at))
     + ["  In all: " + counted_noun(heavy.size, "piece") + ", " + together]
+    + perhaps_lines("Gross weight in doubt", rules.pieces_in_doubt(load, limit, load.entries.size))
+    + perhaps_lines("Not fully weighed", rules.pieces_to_weigh(load, limit, load.entries.size))
+}
 
-  others = rules.perhaps_heavy(load, limit, load.entries.size)
-  if others == 0 { return lines }
-  lines + ["  Not fully weighed, so perhaps heavy too: " + counted_noun(others, "piece")]
+// A count of no pieces has no line.
+pub spec fn perhaps_lines(reason: [u8], count: Int) -> [[u8]] {
+  if count == 0 { return [] }
+  ["  " + reason + ", so perhaps heavy too: " + counted_noun(count, "piece")]
 }
 
 pub spec fn warning(load: Inventory, at: Int) -> [u8] {
