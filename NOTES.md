@@ -30,6 +30,11 @@
     of heavy pieces, and nothing else is.
 17. The rest of the report is the same with or without `--heavy`.
 18. The block of heavy pieces is the same with or without `--split`.
+19. A piece is counted as in doubt exactly when it isn't heavy, but would be if every gross weight in
+    it, its own too, were raised to its recorded parts where those come to more, from the inside out.
+20. A piece that is or holds an item recorded as over the limit is either named in the block or
+    counted as in doubt.
+21. No piece appears twice among the named pieces and the two "perhaps heavy too" counts.
 
 ## Other rules
 - Rooms are listed in order of first mention, and spelled as they were there. The list of things with
@@ -43,7 +48,7 @@
   another list. It may be a plain `0 kg`, with a note below.
 - Every container with a gross weight is checked against its recorded parts, even one inside another.
   Rooms make no difference, and a warning's wording is the same when figures are missing.
-- A gross weight that gets a warning counts as recorded for `--heavy` too. So `In all` may be less
+- A gross weight that gets a warning counts as recorded in `In all` too. So that may be less
   than a heavy piece inside that container, or if the container isn't heavy, more than the whole load.
 - A piece that's not fully weighed is "perhaps heavy too" even inside a gross weight that's under the
   limit.

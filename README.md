@@ -119,12 +119,22 @@ example's report has this block after the whole load's total, and before any war
       Not fully weighed, so perhaps heavy too: 1 piece
 
 Pieces and their weights as packed are as above, and the block is the same with or without `--split`.
-Exactly the limit isn't heavy. A piece's line says `at least` if its weight is incomplete. The last
-line counts the other pieces that are not fully weighed, and is left out if there are none.
+Exactly the limit isn't heavy. A piece's line says `at least` if its weight is incomplete. Two
+counts of pieces that are "perhaps heavy too" follow `In all`. Each is left out if there are none.
 
 **`In all` counts no weight twice.** A heavy piece that's packed in another heavy piece gets its own
 line, and counts as a piece, but its weight is already in the outer one's. So a 100 kg crate that holds
 a 60 kg safe for another room gives `In all: 2 pieces, 100 kg`.
+
+**`Gross weight in doubt`** comes first. It counts each piece that isn't heavy, but would be if every
+gross weight in it, its own too, were raised to that container's recorded parts where those come to
+more. A raised weight counts in the parts around it, and nowhere else in the report. With
+`--heavy 25kg`, a crate with `gross = 21 kg` that holds a 190 kg piano gives:
+
+      In all: 0 pieces, 0 kg
+      Gross weight in doubt, so perhaps heavy too: 1 piece
+
+**`Not fully weighed`** comes last. It counts the other pieces whose weight as packed is incomplete.
 
 ## Exit codes
 | Code | Meaning |
@@ -168,10 +178,13 @@ The proofs hold for any input, but say nothing of a run that panics or runs out 
 - With no warnings, each list's total is at least the recorded item weights and empty weights of the
   things on it.
 
-**With `--heavy`** (src/heavy.stet and src/lifting.stet). It's proved that:
+**With `--heavy`** (src/heavy.stet, src/lifting.stet and src/doubts.stet). It's proved that:
 - Every piece that's known to be over the limit is named exactly once, in the file's order, and nothing
-  else is. A gross weight is believed even if it gets a warning, so a crate that's mistyped as 21 kg
-  isn't named as over 25 kg, even with a 190 kg piano in it.
+  else is. For that, a gross weight is believed even if it gets a warning.
+- Both "perhaps heavy too" counts are exactly as [described above](#pieces-that-need-more-than-one-person).
+  No piece appears twice among the named pieces and those counts.
+- Whatever the gross weights say, a piece that is or holds an item recorded as over the limit is named
+  or counted as in doubt. With no warnings, no piece is in doubt.
 - `In all` adds up just the heavy pieces that are in no other heavy piece. With no warnings, that's
   never more than the whole load's total, nor less than any one heavy piece.
 

@@ -1,4 +1,5 @@
 // Finds the pieces that are too heavy for one person, and what they weigh together.
+import ./inventory { Inventory }
 import ./pieces
 import ./rules { Measure }
 import ./surveying { Survey }
@@ -22,13 +23,16 @@ pub data Heavy {
   // Positions in the inventory's entries, in the file's order.
   pieces: List<Size> = [],
   together: Total = Total {},
-  // How many of the other pieces are not fully weighed.
-  perhaps: Int = 0,
+  // How many of the other pieces would be heavy but for a gross weight that's too light.
+  in_doubt: Int = 0,
+  // How many of the rest are not fully weighed.
+  to_weigh: Int = 0,
 }
 
 pub fn find(survey: Survey, limit: Grams) -> Heavy {
   claim result.pieces == rules.heavy_pieces(survey.load, limit)
-  claim result.perhaps == rules.pieces_to_weigh(survey.load, limit, survey.load.entries.size)
+  claim result.in_doubt == rules.pieces_in_doubt(survey.load, limit, survey.load.entries.size)
+  claim result.to_weigh == rules.pieces_to_weigh(survey.load, limit, survey.load.entries.size)
   claim every measure: Measure {
     rules.of_total(result.together, measure)
       == rules.heavy_total(survey.load, limit, survey.load.entries.size, measure)
@@ -40,6 +44,8 @@ pub fn find(survey: Survey, limit: Grams) -> Heavy {
       == if rules.is_heavy(survey.load, limit, at) { 1 } else { 0 }
   }
 
+  raised = raised_weights(survey.load)
+
   // For each entry, `is_counted` has whether `together` includes its weight.
   var found = Heavy {}, is_counted = List<Bool>()
   for at, packed in survey.full_weights {
@@ -50,7 +56,8 @@ pub fn find(survey: Survey, limit: Grams) -> Heavy {
 
     invariant found.pieces
       == range_list(0, at).filter(done => rules.is_heavy(survey.load, limit, done))
-    invariant found.perhaps == rules.pieces_to_weigh(survey.load, limit, at)
+    invariant found.in_doubt == rules.pieces_in_doubt(survey.load, limit, at)
+    invariant found.to_weigh == rules.pieces_to_weigh(survey.load, limit, at)
     invariant every measure: Measure {
       rules.of_total(found.together, measure) == rules.heavy_total(survey.load, limit, at, measure)
     }
@@ -65,10 +72,37 @@ pub fn find(survey: Survey, limit: Grams) -> Heavy {
 
       // A weight as packed has everything inside, so adding an inner piece would count it twice.
       if not is_in_heavy { found.together = found.together.plus(packed) }
+    } else if is_piece and raised[at] > limit {
+      found.in_doubt += 1
     } else if is_piece and packed.missing != 0 {
-      found.perhaps += 1
+      found.to_weigh += 1
     }
   }
 
   found
+}
+
+// Returns each entry's known grams as they'd be if no gross weight were less than its parts.
+fn raised_weights(load: Inventory) -> List<i128> {
+  claim result.size == load.entries.size
+  claim every at, grams in result { grams == rules.raised_weight(load, at) }
+
+  var weights = load.entries.map(entry => Total.of(entry.own).grams)
+
+  // Contents come after their container, so going backward works from the inside out.
+  for at, entry in reverse load.entries {
+    invariant every each, grams in weights {
+      grams
+        == if each >= at {
+          rules.raised_weight(load, each)
+        } else {
+          (load.entries[each].own else 0) + rules.raised_contents(load, each, at)
+        }
+    }
+
+    if entry.gross is some(gross) and gross > weights[at] { weights[at] = gross }
+    if entry.container is some(outer) { weights[outer] += weights[at] }
+  }
+
+  weights
 }

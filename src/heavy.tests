@@ -13,7 +13,7 @@ test "a piece is heavy if its known weight is more than the limit" {
     item Ladder
     """
   expect over_25_kg(text)
-    == Heavy { pieces: [1, 2], together: Total { grams: 51_001, missing: 1 }, perhaps: 2 }
+    == Heavy { pieces: [1, 2], together: Total { grams: 51_001, missing: 1 }, to_weigh: 2 }
 }
 
 test "what stays in its container isn't a piece, however heavy it is" {
@@ -43,7 +43,7 @@ test "a figure that's missing in nested heavy pieces is missed once, or not at a
 test "a gross weight that's too light counts as recorded, and hides no heavy piece" {
   safe = "\n item Safe | room = Study | weight = 60 kg"
   expect over_25_kg("crate A | gross = 10 kg{safe}")
-    == Heavy { pieces: [1], together: Total { grams: 60_000 } }
+    == Heavy { pieces: [1], together: Total { grams: 60_000 }, in_doubt: 1 }
   expect over_25_kg("crate A | gross = 30 kg{safe}")
     == Heavy { pieces: [0, 1], together: Total { grams: 30_000 } }
 }
@@ -51,4 +51,18 @@ test "a gross weight that's too light counts as recorded, and hides no heavy pie
 test "heavy pieces may together weigh more than any figure" {
   text = "item Moon | weight = 9223372036854775.807 kg\n".repeat(2)
   expect over_25_kg(text).together.describe() == "18446744073709551.614 kg"
+}
+
+test "a raised weight can raise a gross weight around it that gets no warning" {
+  text = """
+    crate A | empty = 10 kg | gross = 12 kg
+      carton B | gross = 1.6 kg
+        item Atlases | weight = 16 kg
+    """
+  expect over_25_kg(text) == Heavy { in_doubt: 1 }
+}
+
+test "a gross weight may be raised to more than any figure" {
+  text = "crate A | gross = 1 kg" + "\n item Moon | weight = 9223372036854775.807 kg".repeat(2)
+  expect over_25_kg(text) == Heavy { in_doubt: 1 }
 }

@@ -120,10 +120,17 @@ fn Report.write_heavy<E>(self, print: fn(Str) fails E) {
 
   count = found.pieces.size.with_noun("piece", "pieces")
   say("  In all: {count}, {found.together.describe()}", print)
-  if found.perhaps > 0 {
-    others = found.perhaps.with_noun("piece", "pieces")
-    say("  Not fully weighed, so perhaps heavy too: {others}", print)
+  if found.in_doubt > 0 {
+    say(perhaps_line("Gross weight in doubt", found.in_doubt), print)
   }
+
+  if found.to_weigh > 0 {
+    say(perhaps_line("Not fully weighed", found.to_weigh), print)
+  }
+}
+
+fn perhaps_line(reason: Str, count: Int) -> Text {
+  "  {reason}, so perhaps heavy too: {count.with_noun("piece", "pieces")}"
 }
 
 fn Report.heavy_line(self, at: Size) -> Text {

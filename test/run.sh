@@ -63,6 +63,11 @@ expect_equal "$(tail -n 1 out)" \
   'Check line 999901: crate C9999 has a gross weight of 20 kg, but its recorded parts come to 123.75 kg.' \
   'last warning'
 
+# With --heavy, each of those crates is in doubt.
+sed 's/gross = 200 kg/gross = 20 kg/' large | "$PROGRAM" --heavy 25kg > out
+expect_line out '  In all: 5,000 pieces, 643750 kg'
+expect_line out '  Gross weight in doubt, so perhaps heavy too: 5,000 pieces'
+
 # The same inventory, with a bad weight on every seventh line. Just those lines are reported.
 awk 'NR % 7 == 0 { sub(/ kg/, " lb") } { print }' large > damaged
 code=0
