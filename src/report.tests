@@ -815,3 +815,55 @@ test "a crate in doubt may hold a heavy piece, and one that's not fully weighed"
     Check line 1: crate A has a gross weight of 10 kg, but its recorded parts come to 60 kg.
     """
 }
+
+test "a heavy piece in another says which line includes its weight" {
+  text = """
+    crate A | room = Kitchen | gross = 100 kg
+      carton B | room = Hall | empty = 2 kg
+        item Safe | room = Study | weight = 60 kg
+        item Coat
+    item Desk | weight = 40 kg
+    """
+  expect report_on(text, :split, 25_000) == """
+    Room: Kitchen
+      line    counted  what
+         1      38 kg  crate A  [rest of gross weight 100 kg; holds things for other lists]
+      Total: 38 kg
+      This includes 1 thing on other lists, weighed with a container on this one.
+      To carry: 1 piece
+      Heaviest known: crate A on line 1, 100 kg as packed
+
+    Room: Hall
+      line    counted  what
+         2       2 kg  carton B  [empty weight; with contents at least 62 kg (incomplete: 1 weight missing); holds things for other lists; take from crate A on line 1]
+         4  in line 1    item Coat
+      Total: 2 kg
+      This leaves out 1 thing above, weighed with a container on another list.
+      To carry: 1 piece, 1 not fully weighed
+      Heaviest known: carton B on line 2, at least 62 kg as packed
+
+    Room: Study
+      line    counted  what
+         3      60 kg  item Safe  [take from crate A > carton B on line 2]
+      Total: 60 kg
+      To carry: 1 piece
+      Heaviest known: item Safe on line 3, 60 kg as packed
+
+    No room
+      line    counted  what
+         5      40 kg  item Desk
+      Total: 40 kg
+      To carry: 1 piece
+      Heaviest known: item Desk on line 5, 40 kg as packed
+
+    Whole load: 3 items, 1 carton, 1 crate
+    Total: 140 kg
+
+    Heavy pieces, over 25 kg:
+      line 1: crate A, 100 kg, to Kitchen
+      line 2: carton B, at least 62 kg, to Hall  [included in line 1]
+      line 3: item Safe, 60 kg, to Study  [included in line 1]
+      line 5: item Desk, 40 kg, no room
+      In all: 4 pieces, 140 kg
+    """
+}
