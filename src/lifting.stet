@@ -1,8 +1,17 @@
-// Proves that what the heavy pieces weigh together is a figure that the office can quote on. With
-// no warnings, it's never more than the whole load, nor less than any one of them.
+// Proves that what the heavy pieces weigh together is a figure that the office can quote on. Their
+// lines add up to it, and with no warnings, it's never more than the whole load, nor less than any
+// one of them.
 import ./inventory { Inventory }
 import ./rules { contents_weight, full_weight, heavy_total, holder, is_heavy, is_in_heavy, truck }
 import ./wording
+
+// Whoever adds up the lines that have no note gets the known weight in `In all`.
+pub proof fn lines_add_up(load: Inventory, limit: Int) {
+  claim heavy_total(load, limit, load.entries.size, :known_grams)
+    == rules.heavy_pieces(load, limit)
+      .filter(at => wording.included_note(load, limit, at).size == 0)
+      .sum(at => full_weight(load, at, :known_grams))
+}
 
 // Picture opening every container in the file's order, as understatement.stet does, but setting
 // each heavy piece aside unopened.

@@ -162,6 +162,10 @@ fn lifted(things: [Packed], line_numbers: [Int]) -> List<Packed> {
   })
 }
 
+fn holds_line(thing: Packed, line_number: Int) -> Bool {
+  thing.contents.any(inner => inner.line_number == line_number or holds_line(inner, line_number))
+}
+
 fn add_heavy(things: [Packed], rows: [Expected], limit: Int, edit lines: List<Text>) {
   lines.append(["", "Heavy pieces, over {kilograms(limit)}:"])
   var named = List<Int>(), in_doubt = 0, others = 0
@@ -171,7 +175,10 @@ fn add_heavy(things: [Packed], rows: [Expected], limit: Int, edit lines: List<Te
       heading =
         rows.filter_map(each => each.spelling).first_where(each => row.room == each.room)?.shown
       room = if heading is some(shown) { "to {shown}" } else { "no room" }
-      lines.push("  line {row.line_number}: {piece.label}, {packed_figure(piece)}, {room}")
+      outer =
+        lifted(things, named).first_where(thing => holds_line(thing, row.line_number))?.line_number
+      note = if outer is some(line_number) { "  [included in line {line_number}]" } else { "" }
+      lines.push("  line {row.line_number}: {piece.label}, {packed_figure(piece)}, {room}{note}")
       named.push(row.line_number)
     } else if piece.raised_grams > limit {
       in_doubt += 1

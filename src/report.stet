@@ -134,7 +134,7 @@ fn perhaps_line(reason: Str, count: Int) -> Text {
 }
 
 fn Report.heavy_line(self, at: Size) -> Text {
-  claim result == wording.heavy_line(@load, at)
+  claim if @heavy_limit is some(limit) { result == wording.heavy_line(@load, limit, at) }
 
   entry = @load.entries[at]
   room = if @load.rooms.get(@survey.destinations[at]) is some(name) {

@@ -252,6 +252,21 @@ pub spec fn is_in_heavy(load: Inventory, limit: Int, at: Int) -> Bool {
   is_heavy(load, limit, outer) or is_in_heavy(load, limit, outer)
 }
 
+// The outermost heavy piece around an entry, if there is one.
+pub spec fn outermost_heavy(load: Inventory, limit: Int, at: Int) -> Int? {
+  decreases max(at, 0)
+  claim (result is not none) == is_in_heavy(load, limit, at)
+  claim if result is some(found) {
+    is_inside(load, at, found)
+      and is_heavy(load, limit, found)
+      and not is_in_heavy(load, limit, found)
+  }
+
+  outer = try load.entries.get(at)?.container
+  if outermost_heavy(load, limit, outer) is some(further) { return further }
+  if is_heavy(load, limit, outer) { outer } else { none }
+}
+
 // What the heavy pieces among the first `count` entries weigh together. One that's in another is
 // part of that one's weight.
 pub spec fn heavy_total(load: Inventory, limit: Int, count: Int, measure: Measure) -> Int {

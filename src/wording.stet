@@ -183,7 +183,13 @@ pub spec fn load_total(load: Inventory) -> [u8] {
   )
 }
 
-pub spec fn heavy_line(load: Inventory, at: Int) -> [u8] {
+// What ends a heavy piece's line, if it's in another.
+pub spec fn included_note(load: Inventory, limit: Int, at: Int) -> [u8] {
+  outer = rules.outermost_heavy(load, limit, at) else return []
+  "  [included in line " + line_of(load, outer) + "]"
+}
+
+pub spec fn heavy_line(load: Inventory, limit: Int, at: Int) -> [u8] {
   room: [u8] = if load.rooms.get(destination(load, at)) is some(name) {
     "to " + name
   } else {
@@ -198,6 +204,7 @@ pub spec fn heavy_line(load: Inventory, at: Int) -> [u8] {
     + packed_weight(load, at)
     + ", "
     + room
+    + included_note(load, limit, at)
 }
 
 // The block that --heavy adds. It doesn't depend on the mode.
@@ -210,7 +217,7 @@ pub spec fn heavy_lines(load: Inventory, heavy_limit: Grams?) -> [[u8]] {
   )
 
   ["", "Heavy pieces, over " + spelled(limit) + ":"]
-    + heavy.map(at => heavy_line(load, at))
+    + heavy.map(at => heavy_line(load, limit, at))
     + ["  In all: " + counted_noun(heavy.size, "piece") + ", " + together]
     + perhaps_lines("Gross weight in doubt", rules.pieces_in_doubt(load, limit, load.entries.size))
     + perhaps_lines("Not fully weighed", rules.pieces_to_weigh(load, limit, load.entries.size))
