@@ -1,9 +1,7 @@
 # Notes
 
 ## Open questions
-- Should `In all` count a heavy piece again if it's packed in another heavy piece? The ticket for
-  `--heavy` says "what they weigh together", and has no such case. Today it doesn't, by rules 3, 5 and
-  15: a 100 kg crate that holds a 60 kg safe for another room gives `2 pieces, 100 kg`, not 160 kg.
+None.
 
 ## Rules that must always hold
 1. Every item, carton and crate is on exactly one list.
@@ -26,8 +24,8 @@
     weights of the things on it.
 15. A piece's weight as packed is never added to a list's total or the whole load's, nor to a weight
     that already includes it.
-16. With `--heavy`, every piece that's known to be over the limit is named exactly once in the block
-    of heavy pieces, and nothing else is.
+16. With `--heavy`, every piece that's known to be over the limit has exactly one line of its own in the
+    block of heavy pieces, and nothing else has one.
 17. The rest of the report is the same with or without `--heavy`.
 18. The block of heavy pieces is the same with or without `--split`.
 19. A piece is counted as in doubt exactly when it isn't heavy, but would be if every gross weight in
@@ -35,6 +33,9 @@
 20. A piece that is or holds an item recorded as over the limit is either named in the block or
     counted as in doubt.
 21. No piece appears twice among the named pieces and the two "perhaps heavy too" counts.
+22. A heavy piece's line has an `included in` note exactly when it's inside another heavy piece, at any
+    depth. The note names the outermost one.
+23. The known weight in `In all` is exactly the sum of the heavy pieces' lines that have no such note.
 
 ## Other rules
 - Rooms are listed in order of first mention, and spelled as they were there. The list of things with

@@ -123,8 +123,12 @@ Exactly the limit isn't heavy. A piece's line says `at least` if its weight is i
 counts of pieces that are "perhaps heavy too" follow `In all`. Each is left out if there are none.
 
 **`In all` counts no weight twice.** A heavy piece that's packed in another heavy piece gets its own
-line, and counts as a piece, but its weight is already in the outer one's. So a 100 kg crate that holds
-a 60 kg safe for another room gives `In all: 2 pieces, 100 kg`.
+line, and counts as a piece, but its weight is already in the outer one's. Its line has a note that
+names the outermost heavy piece around it, and the lines with no note add up to `In all`:
+
+      line 1: crate A, 100 kg, to Kitchen
+      line 2: item Safe, 60 kg, to Study  [included in line 1]
+      In all: 2 pieces, 100 kg
 
 **`Gross weight in doubt`** comes first. It counts each piece that isn't heavy, but would be if every
 gross weight in it, its own too, were raised to that container's recorded parts where those come to
@@ -179,13 +183,14 @@ The proofs hold for any input, but say nothing of a run that panics or runs out 
   things on it.
 
 **With `--heavy`** (src/heavy.stet, src/lifting.stet and src/doubts.stet). It's proved that:
-- Every piece that's known to be over the limit is named exactly once, in the file's order, and nothing
-  else is. For that, a gross weight is believed even if it gets a warning.
+- Every piece that's known to be over the limit gets exactly one line, in the file's order, and nothing
+  else does. For that, a gross weight is believed even if it gets a warning.
 - Both "perhaps heavy too" counts are exactly as [described above](#pieces-that-need-more-than-one-person).
   No piece appears twice among the named pieces and those counts.
 - Whatever the gross weights say, a piece that is or holds an item recorded as over the limit is named
   or counted as in doubt. With no warnings, no piece is in doubt.
-- `In all` adds up just the heavy pieces that are in no other heavy piece. With no warnings, that's
+- A heavy piece has an `included in` note exactly when it's in another, and that names the outermost.
+- The known weight in `In all` is exactly the sum of the lines with no note. With no warnings, that's
   never more than the whole load's total, nor less than any one heavy piece.
 
 **The report** (src/wording.stet). It's proved that:

@@ -19,9 +19,16 @@ pub Limit is FromText {
   fn read(text: Str) -> Limit? { Limit { grams: try syntax.read_weight(text) } }
 }
 
+pub data HeavyPiece {
+  // A position in the inventory's entries.
+  entry: Size,
+  // The position of the outermost heavy piece around it, whose weight includes its own.
+  included_in: Size? = none,
+}
+
 pub data Heavy {
-  // Positions in the inventory's entries, in the file's order.
-  pieces: List<Size> = [],
+  // In the file's order.
+  pieces: List<HeavyPiece> = [],
   together: Total = Total {},
   // How many of the other pieces would be heavy but for a gross weight that's too light.
   in_doubt: Int = 0,
@@ -30,7 +37,11 @@ pub data Heavy {
 }
 
 pub fn find(survey: Survey, limit: Grams) -> Heavy {
-  claim result.pieces == rules.heavy_pieces(survey.load, limit)
+  claim result.pieces.map(piece => piece.entry) == rules.heavy_pieces(survey.load, limit)
+  claim every piece in result.pieces {
+    piece.included_in == rules.outermost_heavy(survey.load, limit, piece.entry)
+  }
+
   claim result.in_doubt == rules.pieces_in_doubt(survey.load, limit, survey.load.entries.size)
   claim result.to_weigh == rules.pieces_to_weigh(survey.load, limit, survey.load.entries.size)
   claim every measure: Measure {
@@ -40,21 +51,22 @@ pub fn find(survey: Survey, limit: Grams) -> Heavy {
 
   // No piece that's known to be over the limit is missed or named twice, and nothing else is named.
   claim every at in 0..survey.load.entries.size {
-    result.pieces.count(named => named == at)
+    result.pieces.count(piece => piece.entry == at)
       == if rules.is_heavy(survey.load, limit, at) { 1 } else { 0 }
   }
 
   raised = raised_weights(survey.load)
 
-  // For each entry, `is_counted` has whether `together` includes its weight.
-  var found = Heavy {}, is_counted = List<Bool>()
+  // For each entry, `outermost` has the outermost heavy piece that is it or holds it.
+  var found = Heavy {}, outermost = List<Size?>()
   for at, packed in survey.full_weights {
-    invariant every done, counted in is_counted {
-      counted
-        == (rules.is_heavy(survey.load, limit, done) or rules.is_in_heavy(survey.load, limit, done))
+    invariant every inner, each in survey.load.entries {
+      if each.container is some(outer) and outer < at {
+        outermost[outer] == rules.outermost_heavy(survey.load, limit, inner)
+      }
     }
 
-    invariant found.pieces
+    invariant found.pieces.map(piece => piece.entry)
       == range_list(0, at).filter(done => rules.is_heavy(survey.load, limit, done))
     invariant found.in_doubt == rules.pieces_in_doubt(survey.load, limit, at)
     invariant found.to_weigh == rules.pieces_to_weigh(survey.load, limit, at)
@@ -64,14 +76,19 @@ pub fn find(survey: Survey, limit: Grams) -> Heavy {
 
     is_piece = pieces.is_piece(survey, at)
     is_heavy = is_piece and packed.grams > limit
-    is_in_heavy = survey.load.entries[at].container is some(outer) and is_counted[outer]
-    is_counted.push(is_heavy or is_in_heavy)
+    included_in = if survey.load.entries[at].container is some(outer) {
+      outermost[outer]
+    } else {
+      none
+    }
+
+    outermost.push(if is_heavy { included_in else at } else { included_in })
 
     if is_heavy {
-      found.pieces.push(at)
+      found.pieces.push(HeavyPiece { entry: at, included_in })
 
       // A weight as packed has everything inside, so adding an inner piece would count it twice.
-      if not is_in_heavy { found.together = found.together.plus(packed) }
+      if included_in is none { found.together = found.together.plus(packed) }
     } else if is_piece and raised[at] > limit {
       found.in_doubt += 1
     } else if is_piece and packed.missing != 0 {

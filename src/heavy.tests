@@ -2,6 +2,9 @@ import ./helpers { read_inventory }
 
 fn over_25_kg(text: Str) -> Heavy { find(Survey.new(read_inventory(text)), 25_000) }
 
+fn alone(entry: Size) -> HeavyPiece { HeavyPiece { entry } }
+fn inside(entry: Size, outer: Size) -> HeavyPiece { HeavyPiece { entry, included_in: outer } }
+
 test "a piece is heavy if its known weight is more than the limit" {
   text = """
     item Desk | weight = 25 kg
@@ -12,13 +15,16 @@ test "a piece is heavy if its known weight is more than the limit" {
       item Clock | weight = 25 kg
     item Ladder
     """
-  expect over_25_kg(text)
-    == Heavy { pieces: [1, 2], together: Total { grams: 51_001, missing: 1 }, to_weigh: 2 }
+  expect over_25_kg(text) == Heavy {
+    pieces: [alone(1), alone(2)],
+    together: Total { grams: 51_001, missing: 1 },
+    to_weigh: 2,
+  }
 }
 
 test "what stays in its container isn't a piece, however heavy it is" {
   text = "crate A | room = Shed | gross = 95 kg\n item Anvil | weight = 50 kg\n item Drill"
-  expect over_25_kg(text) == Heavy { pieces: [0], together: Total { grams: 95_000 } }
+  expect over_25_kg(text) == Heavy { pieces: [alone(0)], together: Total { grams: 95_000 } }
 }
 
 test "a heavy piece in another is named, and its weight isn't counted twice" {
@@ -29,23 +35,24 @@ test "a heavy piece in another is named, and its weight isn't counted twice" {
         item Safe | room = Study | weight = 60 kg
     item Washer | weight = 71 kg
     """
-  expect over_25_kg(text) == Heavy { pieces: [0, 2, 3], together: Total { grams: 171_000 } }
+  expect over_25_kg(text)
+    == Heavy { pieces: [alone(0), inside(2, 0), alone(3)], together: Total { grams: 171_000 } }
 }
 
 test "a figure that's missing in nested heavy pieces is missed once, or not at all in a gross weight" {
   contents = "\n carton B | room = Study\n  item Safe | weight = 60 kg"
   expect over_25_kg("crate A | empty = 9 kg{contents}")
-    == Heavy { pieces: [0, 1], together: Total { grams: 69_000, missing: 1 } }
+    == Heavy { pieces: [alone(0), inside(1, 0)], together: Total { grams: 69_000, missing: 1 } }
   expect over_25_kg("crate A | gross = 80 kg{contents}")
-    == Heavy { pieces: [0, 1], together: Total { grams: 80_000 } }
+    == Heavy { pieces: [alone(0), inside(1, 0)], together: Total { grams: 80_000 } }
 }
 
 test "a gross weight that's too light counts as recorded, and hides no heavy piece" {
   safe = "\n item Safe | room = Study | weight = 60 kg"
   expect over_25_kg("crate A | gross = 10 kg{safe}")
-    == Heavy { pieces: [1], together: Total { grams: 60_000 }, in_doubt: 1 }
+    == Heavy { pieces: [alone(1)], together: Total { grams: 60_000 }, in_doubt: 1 }
   expect over_25_kg("crate A | gross = 30 kg{safe}")
-    == Heavy { pieces: [0, 1], together: Total { grams: 30_000 } }
+    == Heavy { pieces: [alone(0), inside(1, 0)], together: Total { grams: 30_000 } }
 }
 
 test "heavy pieces may together weigh more than any figure" {

@@ -1,6 +1,6 @@
 // Writes the unloading lists for people to read.
 import ./crossings { Crossings }
-import ./heavy
+import ./heavy { HeavyPiece }
 import ./inventory { Entry, Inventory }
 import ./pieces
 import ./rules { Measure }
@@ -116,7 +116,7 @@ fn Report.write_heavy<E>(self, print: fn(Str) fails E) {
   found = heavy.find(@survey, limit)
   say("", print)
   say("Heavy pieces, over {weight.text(limit)}:", print)
-  for at in found.pieces { say(@heavy_line(at), print) }
+  for piece in found.pieces { say(@heavy_line(piece), print) }
 
   count = found.pieces.size.with_noun("piece", "pieces")
   say("  In all: {count}, {found.together.describe()}", print)
@@ -133,17 +133,25 @@ fn perhaps_line(reason: Str, count: Int) -> Text {
   "  {reason}, so perhaps heavy too: {count.with_noun("piece", "pieces")}"
 }
 
-fn Report.heavy_line(self, at: Size) -> Text {
-  claim if @heavy_limit is some(limit) { result == wording.heavy_line(@load, limit, at) }
+fn Report.heavy_line(self, piece: HeavyPiece) -> Text {
+  proved require @heavy_limit is some(limit)
+    and piece.included_in == rules.outermost_heavy(@load, limit, piece.entry)
+  claim if @heavy_limit is some(limit) { result == wording.heavy_line(@load, limit, piece.entry) }
 
-  entry = @load.entries[at]
-  room = if @load.rooms.get(@survey.destinations[at]) is some(name) {
+  entry = @load.entries[piece.entry]
+  room = if @load.rooms.get(@survey.destinations[piece.entry]) is some(name) {
     "to {name}"
   } else {
     "no room"
   }
 
-  "  line {entry.line_number}: {label(entry)}, {@packed_weight(at)}, {room}"
+  note = if piece.included_in is some(outer) {
+    "  [included in line {@load.entries[outer].line_number}]"
+  } else {
+    ""
+  }
+
+  "  line {entry.line_number}: {label(entry)}, {@packed_weight(piece.entry)}, {room}{note}"
 }
 
 fn Report.write_warnings<E>(self, print: fn(Str) fails E) {

@@ -44,7 +44,8 @@ expect_equal "$(tail -n 1 out)" 'Total: 1643750 kg' 'last line with --split'
 mv out without
 "$PROGRAM" --split large --heavy 1kg > out
 expect_equal "$(grep -c '^  line [0-9]*: ' out)" 20000 'heavy pieces'
-expect_line out '  line 999902: item I0, 1.25 kg, to Hall'
+expect_line out '  line 999902: item I0, 1.25 kg, to Hall  [included in line 999901]'
+expect_equal "$(grep -c 'included in line' out)" 10000 'heavy pieces in another'
 expect_equal "$(tail -n 1 out)" '  In all: 20,000 pieces, 1643750 kg' 'last line with --heavy'
 head -n "$(($(wc -l < out) - 20003))" out | cmp - without
 
