@@ -867,3 +867,80 @@ test "a heavy piece in another says which line includes its weight" {
       In all: 4 pieces, 140 kg
     """
 }
+
+test "an unweighed piece in a crate that's under the limit isn't perhaps heavy" {
+  text = """
+    crate A | room = Kitchen | gross = 20 kg
+      item Lamp | room = Study
+    """
+  expect report_on(text, :split, 25_000) == """
+    Room: Kitchen
+      line    counted  what
+         1      20 kg  crate A  [rest of gross weight 20 kg; holds things for other lists]
+      Total: 20 kg
+      This includes 1 thing on other lists, weighed with a container on this one.
+      To carry: 1 piece
+      Heaviest known: crate A on line 1, 20 kg as packed
+
+    Room: Study
+      line    counted  what
+         2  in line 1  item Lamp  [take from crate A on line 1]
+      Total: 0 kg
+      This leaves out 1 thing above, weighed with a container on another list.
+      To carry: 1 piece, 1 not fully weighed
+
+    Whole load: 1 item, 0 cartons, 1 crate
+    Total: 20 kg
+
+    Heavy pieces, over 25 kg:
+      In all: 0 pieces, 0 kg
+    """
+}
+
+test "a piece weighs at most its known weight plus what's left of the nearest gross weight" {
+  text = """
+    crate A | room = Kitchen | gross = 100 kg | empty = 15 kg
+      item Cooker | weight = 60 kg
+      carton Books | room = Study
+        item Atlas | weight = 5 kg
+    crate B | room = Kitchen | gross = 100.001 kg | empty = 15 kg
+      item Fridge | weight = 60 kg
+      carton Files | room = Study
+        item Ledger | weight = 5 kg
+    crate C | room = Kitchen | gross = 200 kg
+      carton Odds | gross = 8 kg
+        item Clock | room = Study
+    """
+  expect report_on(text, :whole, 25_000) == """
+    Room: Kitchen
+      line     counted  what
+         1      100 kg  crate A  [gross weight; holds things for other lists]
+         2   in line 1    item Cooker  [weighs 60 kg]
+         5  100.001 kg  crate B  [gross weight; holds things for other lists]
+         6   in line 5    item Fridge  [weighs 60 kg]
+         9      200 kg  crate C  [gross weight; holds things for other lists]
+        10   in line 9    carton Odds  [gross weight 8 kg; holds things for other lists]
+      Total: 400.001 kg
+      This includes 5 things on other lists, weighed with a container on this one.
+
+    Room: Study
+      line     counted  what
+         3   in line 1  carton Books  [with contents at least 5 kg (incomplete: 1 weight missing); take from crate A on line 1]
+         4   in line 1    item Atlas  [weighs 5 kg]
+         7   in line 5  carton Files  [with contents at least 5 kg (incomplete: 1 weight missing); take from crate B on line 5]
+         8   in line 5    item Ledger  [weighs 5 kg]
+        11   in line 9  item Clock  [take from crate C > carton Odds on line 10]
+      Total: 0 kg
+      This leaves out 5 things above, weighed with a container on another list.
+
+    Whole load: 5 items, 3 cartons, 3 crates
+    Total: 400.001 kg
+
+    Heavy pieces, over 25 kg:
+      line 1: crate A, 100 kg, to Kitchen
+      line 5: crate B, 100.001 kg, to Kitchen
+      line 9: crate C, 200 kg, to Kitchen
+      In all: 3 pieces, 400.001 kg
+      Not fully weighed, so perhaps heavy too: 1 piece
+    """
+}
