@@ -1,4 +1,5 @@
 import ./helpers { read_inventory }
+import ./warnings
 
 fn over_25_kg(text: Str) -> Heavy { find(Survey.new(read_inventory(text)), 25_000) }
 
@@ -72,4 +73,49 @@ test "a raised weight can raise a gross weight around it that gets no warning" {
 test "a gross weight may be raised to more than any figure" {
   text = "crate A | gross = 1 kg" + "\n item Moon | weight = 9223372036854775.807 kg".repeat(2)
   expect over_25_kg(text) == Heavy { in_doubt: 1 }
+}
+
+// The pieces that are heavy once some blank in these lines is filled in, in a way that gets no
+// warning. A blank is a field that ends with "=".
+fn could_be_heavy(lines: [Text], limit: Grams) -> Set<Size> {
+  var found = Set<Size>()
+  for at, line in lines {
+    if not line.ends_with("=") { continue }
+    for grams in 0..=limit + 1 {
+      var filled = copy lines
+      filled[at] += " 0.{grams.zero_pad(3)} kg"
+      load = without_blanks(filled)
+      survey = Survey.new(load)
+      if warnings.find(survey).is_empty() {
+        found.extend(find(survey, limit).pieces.map(piece => piece.entry))
+      }
+    }
+  }
+
+  found
+}
+
+fn without_blanks(lines: [Text]) -> Inventory {
+  read_inventory(
+    lines.map(line => if line.ends_with("=") { line.cut_last('|').0 } else { line[..] }).join("\n")
+  )
+}
+
+// This works out no bound, so it would catch a mistake that the rule and the model share.
+test "with no warnings, a piece is perhaps heavy just when a missing figure could make it heavy" {
+  lines: List<Text> = [
+    "crate A {each("", "| gross = 0.002 kg", "| gross = 0.004 kg")} | empty ={each("", "0.001 kg")}",
+    " item b | room = Hall | weight ={each("", "0.001 kg")}",
+    " carton C {each("", "| room = Den")} {each("", "| gross = 0.002 kg")} | empty ={each("", "0.001 kg")}",
+    "  item d {each("", "| room = Hall")} | weight ={each("", "0.001 kg")}",
+  ]
+  load = without_blanks(lines)
+  survey = Survey.new(load)
+  if not warnings.find(survey).is_empty() { return }
+
+  for limit in 0..=4 {
+    found = find(survey, limit)
+    expect found.to_weigh
+      == could_be_heavy(lines, limit).count(at => not found.pieces.any(piece => piece.entry == at))
+  }
 }

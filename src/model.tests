@@ -27,7 +27,15 @@ fn total_text(grams: Int, missing: Int) -> Text {
 }
 
 // A container around the thing that's being listed.
-data Outer { line_number: Int, label: Text, room: Int?, is_weighed: Bool, is_split: Bool }
+data Outer {
+  line_number: Int,
+  label: Text,
+  room: Int?,
+  is_weighed: Bool,
+  is_split: Bool,
+  // Its gross weight, if it has one, less its recorded parts.
+  left_over: Int?,
+}
 
 // What the report should say of one thing.
 data Expected {
@@ -43,7 +51,14 @@ data Expected {
   piece: Piece?,
 }
 
-data Piece { label: Text, line_number: Int, grams: Int, raised_grams: Int, is_incomplete: Bool }
+data Piece {
+  label: Text,
+  line_number: Int,
+  grams: Int,
+  raised_grams: Int,
+  most_grams: Int?,
+  is_incomplete: Bool,
+}
 
 fn holds_another_room(thing: Packed, room: Int?) -> Bool {
   thing.contents.any(
@@ -74,13 +89,15 @@ fn weight_note(thing: Packed, is_included: Bool, is_split: Bool) -> Text? {
   }
 }
 
-fn as_packed(thing: Packed, label: Str) -> Piece {
+fn as_packed(thing: Packed, label: Str, around: [Outer]) -> Piece {
   (grams, missing) = weigh([thing])
+  left_over = around.last_where(outer => outer.is_weighed)?.left_over
   Piece {
     label,
     line_number: thing.line_number,
     grams,
     raised_grams: raised(thing),
+    most_grams: if left_over is some(left) and left >= 0 { grams + left } else { none },
     is_incomplete: missing > 0,
   }
 }
@@ -126,11 +143,20 @@ fn walk(things: [Packed], splits: Bool, edit around: List<Outer>, edit rows: Lis
       what: "  ".repeat(around.count(outer => outer.room == room))
         + label
         + (if notes.is_empty() { "" } else { "  [{notes.join("; ")}]" }),
-      piece: if is_piece { as_packed(thing, label) } else { none },
+      piece: if is_piece { as_packed(thing, label, around) } else { none },
     })
 
     is_weighed = thing.details.gross is not none
-    around.push(Outer { line_number: thing.line_number, label, room, is_weighed, is_split })
+    left_over = thing.details.gross.map(grams => grams - recorded_parts(thing))
+    around.push(Outer {
+      line_number: thing.line_number,
+      label,
+      room,
+      is_weighed,
+      is_split,
+      left_over,
+    })
+
     walk(thing.contents, splits, edit around, edit rows)
     _ = around.pop()
   }
@@ -182,7 +208,7 @@ fn add_heavy(things: [Packed], rows: [Expected], limit: Int, edit lines: List<Te
       named.push(row.line_number)
     } else if piece.raised_grams > limit {
       in_doubt += 1
-    } else if piece.is_incomplete {
+    } else if piece.is_incomplete and (piece.most_grams is not some(most) or most > limit) {
       others += 1
     }
   }

@@ -305,12 +305,22 @@ pub spec fn pieces_in_doubt(load: Inventory, limit: Int, count: Int) -> Int {
   range_list(0, count).count(at => is_in_doubt(load, limit, at))
 }
 
+// The most that an entry can weigh: its known weight, plus what's left of the nearest gross weight
+// around it after the recorded parts. It's none if there's no such weight, or that gets a warning.
+pub spec fn most_weight(load: Inventory, at: Int) -> Int? {
+  outer = nearest_weighed(load, at)
+  gross = try load.entries.get(outer)?.gross
+  if is_too_light(load, outer) { return none }
+  full_weight(load, at, :known_grams) + gross - recorded_parts(load, outer)
+}
+
 // Whether an entry is a piece that only its missing figures could make heavy.
 pub spec fn needs_weighing(load: Inventory, limit: Int, at: Int) -> Bool {
   is_piece(load, at)
     and not is_heavy(load, limit, at)
     and not is_in_doubt(load, limit, at)
     and not is_fully_weighed(load, at)
+    and not (most_weight(load, at) is some(most) and most <= limit)
 }
 
 // How many of the first `count` entries are counted as "Not fully weighed".
