@@ -36,6 +36,9 @@ None.
 22. A heavy piece's line has an `included in` note exactly when it's inside another heavy piece, at any
     depth. The note names the outermost one.
 23. The known weight in `In all` is exactly the sum of the heavy pieces' lines that have no such note.
+24. A piece that's not fully weighed, and is neither heavy nor in doubt, is "perhaps heavy too" unless
+    the nearest weighed container around it gets no warning, and the piece's known weight plus what's
+    left of that gross weight after the recorded parts is no more than the limit.
 
 ## Other rules
 - Rooms are listed in order of first mention, and spelled as they were there. The list of things with
@@ -51,8 +54,6 @@ None.
   Rooms make no difference, and a warning's wording is the same when figures are missing.
 - A gross weight that gets a warning counts as recorded in `In all` too. So that may be less
   than a heavy piece inside that container, or if the container isn't heavy, more than the whole load.
-- A piece that's not fully weighed is "perhaps heavy too" even inside a gross weight that's under the
-  limit.
 - If `--heavy` is given twice, the last one counts.
 - An inventory with nothing in it is valid, and weighs 0 kg.
 - Whether a thing may be inside a bad line is checked only once that line is mended.

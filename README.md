@@ -138,7 +138,11 @@ more. A raised weight counts in the parts around it, and nowhere else in the rep
       In all: 0 pieces, 0 kg
       Gross weight in doubt, so perhaps heavy too: 1 piece
 
-**`Not fully weighed`** comes last. It counts the other pieces whose weight as packed is incomplete.
+**`Not fully weighed`** comes last. It counts the other pieces whose weight as packed is incomplete,
+unless a gross weight shows that they can't be heavy. If the nearest weighed container around a piece
+gets no warning, the piece weighs at most its known weight plus what's left of that gross weight after
+the recorded parts. If that's no more than the limit, it isn't counted. So an unweighed lamp in a crate
+with `gross = 20 kg` isn't perhaps over 25 kg, though `To carry` still says "not fully weighed".
 
 ## Exit codes
 | Code | Meaning |
@@ -189,6 +193,8 @@ The proofs hold for any input, but say nothing of a run that panics or runs out 
   No piece appears twice among the named pieces and those counts.
 - Whatever the gross weights say, a piece that is or holds an item recorded as over the limit is named
   or counted as in doubt. With no warnings, no piece is in doubt.
+- If everything is listed and every recorded figure is right, then whatever the missing ones turn out
+  to be, each piece that's really over the limit is named or counted.
 - A heavy piece has an `included in` note exactly when it's in another, and that names the outermost.
 - The known weight in `In all` is exactly the sum of the lines with no note. With no warnings, that's
   never more than the whole load's total, nor less than any one heavy piece.
@@ -225,6 +231,8 @@ They use generated inventories that have crates, comments, several widths of ind
 spellings of a room. The two options are also tried on thousands of small nests whose weights often
 tie. Another model checks which lines are reported as bad, on short inventories and on every one-byte
 change to a sample.
+That each piece on the `Not fully weighed` line really could be heavy is only tested, by filling in the
+missing figures of small nests that get no warning.
 Which names are one room is tested on every invisible character, on every visible one, and on names
 that mix the differences that FORMAT.md lists with some that it doesn't.
 The built program is run on a million lines, with and without mistakes, warnings, `--split` or

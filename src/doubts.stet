@@ -147,7 +147,9 @@ proof fn unknown_weight_is_in_contents(load: Inventory, real: [Int], at: Int, fr
 proof fn unknown_weight_fits(load: Inventory, real: [Int], at: Int) {
   require could_weigh(load, real) and 0 <= at < real.size
   decreases at
-  claim if rules.most_weight(load, at) is some(most) { real[at] <= most }
+  claim if rules.spare_weight(load, at) is some(spare) {
+    real[at] - full_weight(load, at, :known_grams) <= spare
+  }
 
   if load.entries[at].container is some(outer) {
     unknown_weight_is_in_contents(load, real, at, outer + 1)

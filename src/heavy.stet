@@ -32,7 +32,7 @@ pub data Heavy {
   together: Total = Total {},
   // How many of the other pieces would be heavy but for a gross weight that's too light.
   in_doubt: Int = 0,
-  // How many of the rest are not fully weighed.
+  // How many of the rest are not fully weighed, and could weigh more than the limit.
   to_weigh: Int = 0,
 }
 
@@ -56,6 +56,7 @@ pub fn find(survey: Survey, limit: Grams) -> Heavy {
   }
 
   raised = raised_weights(survey.load)
+  spare = spare_weights(survey)
 
   // For each entry, `outermost` has the outermost heavy piece that is it or holds it.
   var found = Heavy {}, outermost = List<Size?>()
@@ -92,7 +93,8 @@ pub fn find(survey: Survey, limit: Grams) -> Heavy {
     } else if is_piece and raised[at] > limit {
       found.in_doubt += 1
     } else if is_piece and packed.missing != 0 {
-      found.to_weigh += 1
+      is_light = spare[at] is some(grams) and packed.grams + grams <= limit
+      if not is_light { found.to_weigh += 1 }
     }
   }
 
@@ -122,4 +124,28 @@ fn raised_weights(load: Inventory) -> List<i128> {
   }
 
   weights
+}
+
+// Returns how many grams each entry could weigh beyond its known weight, where that's limited. It's
+// what's left of the nearest gross weight around it, unless that gets a warning.
+fn spare_weights(survey: Survey) -> List<i128?> {
+  claim result.size == survey.load.entries.size
+  claim every at, grams in result { grams == rules.spare_weight(survey.load, at) }
+
+  var spare = List<i128?>()
+  for entry in survey.load.entries {
+    spare.push(
+      if entry.container is some(outer) and not survey.is_too_light(outer) {
+        if survey.load.entries[outer].gross is some(gross) {
+          gross - survey.recorded_parts[outer]
+        } else {
+          spare[outer]
+        }
+      } else {
+        none
+      }
+    )
+  }
+
+  spare
 }

@@ -305,13 +305,13 @@ pub spec fn pieces_in_doubt(load: Inventory, limit: Int, count: Int) -> Int {
   range_list(0, count).count(at => is_in_doubt(load, limit, at))
 }
 
-// The most that an entry can weigh: its known weight, plus what's left of the nearest gross weight
-// around it after the recorded parts. It's none if there's no such weight, or that gets a warning.
-pub spec fn most_weight(load: Inventory, at: Int) -> Int? {
+// What's left of the nearest gross weight around an entry, after that container's recorded parts.
+// It's none if there's no such container, or it gets a warning.
+pub spec fn spare_weight(load: Inventory, at: Int) -> Int? {
   outer = nearest_weighed(load, at)
   gross = try load.entries.get(outer)?.gross
   if is_too_light(load, outer) { return none }
-  full_weight(load, at, :known_grams) + gross - recorded_parts(load, outer)
+  gross - recorded_parts(load, outer)
 }
 
 // Whether an entry is a piece that only its missing figures could make heavy.
@@ -320,7 +320,8 @@ pub spec fn needs_weighing(load: Inventory, limit: Int, at: Int) -> Bool {
     and not is_heavy(load, limit, at)
     and not is_in_doubt(load, limit, at)
     and not is_fully_weighed(load, at)
-    and not (most_weight(load, at) is some(most) and most <= limit)
+    and not (spare_weight(load, at) is some(spare)
+      and full_weight(load, at, :known_grams) + spare <= limit)
 }
 
 // How many of the first `count` entries are counted as "Not fully weighed".

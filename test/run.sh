@@ -56,6 +56,13 @@ expect_equal "$(grep -c '^  line [0-9]*: item Safe, 30 kg, no room$' out)" 50000
 expect_line out '  In all: 500,000 pieces, 15000000 kg'
 expect_line out '  Not fully weighed, so perhaps heavy too: 500,000 pieces'
 
+# Half a million unweighed lamps, each in a crate for another room. Half of the crates are too light
+# to hold a heavy one.
+awk 'BEGIN {
+  for (n = 0; n < 500000; n++) print "crate C | gross = " (n % 2 ? 20 : 30) " kg\n item Lamp | room = Den"
+}' | "$PROGRAM" --heavy 25kg > out
+expect_line out '  Not fully weighed, so perhaps heavy too: 250,000 pieces'
+
 # The first inventory, with each gross weight mistyped. They count as recorded, and get warnings.
 sed 's/gross = 200 kg/gross = 20 kg/' large | "$PROGRAM" > out
 expect_line out 'Total: 743750 kg'
