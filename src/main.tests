@@ -242,6 +242,29 @@ test "violations are reported, and no list is printed" with scenarios {
   })
 }
 
+const forbidden = "the line holds a control character or a direction mark"
+
+test "a direction mark in a pasted name is named, with its column" with scenarios {
+  with_tool(() => {
+    expect run_command("", input: "crate A | room = Lounge\n  item Sofa\u{200f} | weight = 40 kg\n")
+      == CommandResult {
+        exit_code: 1,
+        stderr: "unload: line 2: {forbidden}: <U+200F> at column 12\n",
+      }
+  })
+}
+
+test "a comment's first forbidden character is named, and the byte-order mark has no column"
+    with scenarios {
+  with_tool(() => {
+    write_file("move.txt", "\u{feff}# Café\u{7} and\u{200e}\nitem Lamp\n")
+    expect run_command("move.txt") == CommandResult {
+      exit_code: 1,
+      stderr: "unload: line 1: {forbidden}: <U+0007> at column 7\n",
+    }
+  })
+}
+
 test "a missing file or a wrong option exits with 2" with scenarios {
   with_tool(() => {
     expect run_command("x")
