@@ -265,6 +265,18 @@ test "a comment's first forbidden character is named, and the byte-order mark ha
   })
 }
 
+test "a byte-order mark has a column unless it begins the file" with scenarios {
+  stderr = """
+    unload: line 1: {forbidden}: <U+200E> at column 2
+    unload: line 2: {forbidden}: <U+200E> at column 3
+
+    """
+  with_tool(() => {
+    expect run_command("", input: "\u{feff}\u{feff}\u{200e}\r\n".repeat(2))
+      == CommandResult { exit_code: 1, stderr }
+  })
+}
+
 test "a missing file or a wrong option exits with 2" with scenarios {
   with_tool(() => {
     expect run_command("x")

@@ -112,6 +112,36 @@ test "a blank line or a comment with a control character is reported" {
     == ["line 1: the line holds a control character or a direction mark"]
 }
 
+// These take from one to four bytes, and from no cells of a screen to several.
+const allowed = ['a', ' ', '\t', '|', 'é', '\u{301}', '书', '\u{200b}', '\u{feff}', '🛏']
+
+table Forbidden   | char: Char   | code: Str {
+  null            | '\u{0}'      | "0000"
+  carriage_return | '\r'         | "000D"
+  delete          | '\u{7f}'     | "007F"
+  next_line       | '\u{85}'     | "0085"
+  arabic_mark     | '\u{61c}'    | "061C"
+  right_to_left   | '\u{200f}'   | "200F"
+  line_separator  | '\u{2028}'   | "2028"
+  private_use     | '\u{10fe80}' | "10FE80"
+}
+
+test "the first forbidden character is named with its column, whatever else is on the line" (
+  before: List<u8>,
+  first: Forbidden,
+  others: List<Forbidden>,
+) {
+  start = each("item", "   item a", "box", "#", " \t# ")
+  var line: Text = start
+  for choice in before { line.push_char(allowed[Int(choice) % allowed.size]) }
+  line.push_char(first.char)
+  for other in others { line.add("{other.char}z") }
+
+  reason = "the line holds a control character or a direction mark"
+  expect complaints("crate A\n{line}")
+    == ["line 2: {reason}: <U+{first.code}> at column {start.size + before.size + 1}"]
+}
+
 test "a bad comment closes nothing, and holds nothing" {
   comment = concat(["# caf", [u8(0xe9)], "\n"])
   expect complaints(concat(["crate A\n  carton B\n", comment, "    item c\n  item d"]))
