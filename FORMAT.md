@@ -52,3 +52,7 @@ A weight is digits, perhaps with a point and one to three more digits, and then 
 ## Violations
 Each line that breaks a rule is reported by its number, with the first thing that's wrong with it.
 Lines count from 1, including blank lines and comments.
+
+If what's wrong is a character that no line may hold, the first of them is named, as in
+`<U+200F> at column 12`. Columns count Unicode code points from 1, including the indentation, but not
+a byte-order mark that begins the file.

@@ -69,5 +69,7 @@ None.
   before a comment's `#`.
 - An invisible character in a kind, a field's name or a weight is a violation, and the message
   spells it out, as in `<U+200B>`.
+- If a line is reported as not UTF-8, or for its indentation, a forbidden character on it is named
+  only once that's mended.
 - The private-use characters U+10FE80 to U+10FEFF are refused as control characters.
 - A weight of more than 2^63 - 1 grams is a violation. Totals may be larger.

@@ -108,8 +108,14 @@ test "a mistake that doesn't depend on a tab's width is still reported" {
 }
 
 test "a blank line or a comment with a control character is reported" {
-  expect complaints(each("\u{c}", "# list\u{b}", "  # list\u{1}", "# list\ritem Lamp"))
-    == ["line 1: the line holds a control character or a direction mark"]
+  (line, found) = each(
+    ("\u{c}", "<U+000C> at column 1"),
+    ("# list\u{b}", "<U+000B> at column 7"),
+    ("  # list\u{1}", "<U+0001> at column 9"),
+    ("# list\ritem Lamp", "<U+000D> at column 7"),
+  )
+  expect complaints(line)
+    == ["line 1: the line holds a control character or a direction mark: {found}"]
 }
 
 // These take from one to four bytes, and from no cells of a screen to several.

@@ -23,7 +23,7 @@ pub data Thing {
 
 pub type Problem =
   | not_utf8
-  | control_character
+  | control_character(Char, column: Int)
   | unknown_kind(Text)
   | no_name(Kind)
   | no_separator
@@ -37,7 +37,8 @@ pub type Problem =
 pub fn Problem.message(self) -> Text {
   match self {
     :not_utf8 => "the line isn't UTF-8 text"
-    :control_character => "the line holds a control character or a direction mark"
+    :control_character(char, column) =>
+      "the line holds a control character or a direction mark: {code_of(char)} at column {column}"
     :unknown_kind(word) => "expected item, carton or crate, but found {quoted(word)}"
     :no_name(kind) => "the {kind.name} has no name"
     :no_separator => "each field needs a | before it, and a name can't hold ="
@@ -59,7 +60,7 @@ fn quoted(text: Str) -> Text {
   var shown = ""
   for char in text.chars {
     if unicode.is_default_ignorable(char) {
-      shown.add("<U+{Int(char).hex(4).upper_ascii()}>")
+      shown.add(code_of(char))
     } else {
       shown.push_char(char)
     }
@@ -67,6 +68,8 @@ fn quoted(text: Str) -> Text {
 
   "'{shown}'"
 }
+
+fn code_of(char: Char) -> Text { "<U+{Int(char).hex(4).upper_ascii()}>" }
 
 table takes(kind: Kind, field: Field) -> Bool {
   _                 | :room            => true
@@ -143,12 +146,13 @@ fn begins_with_gap(text: [u8]) -> Bool {
 // Returns a line's text. Every line has to pass this, even one that's skipped.
 fn clean_text(line: [u8]) -> Str {
   text = line.utf8() else fail Problem.not_utf8
-  if not is_safe_to_show(text) { fail Problem.control_character }
-  text
-}
+  var column = 0
+  for char in text.chars {
+    column += 1
+    if char != '\t' and char.is_unsafe_to_print() { fail Problem.control_character(char, column) }
+  }
 
-fn is_safe_to_show(text: Str) -> Bool {
-  text.chars.all(char => char == '\t' or not char.is_unsafe_to_print())
+  text
 }
 
 // Reads a line that isn't skipped.

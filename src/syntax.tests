@@ -101,8 +101,12 @@ test "text that a terminal can't safely show is refused" {
   expect complaint(concat(["item ", [u8(0xff)]])) == "the line isn't UTF-8 text"
 
   // In a file whose lines end with CR alone, a first comment would hide all the rest.
-  expect complaint(each("item \u{1b}[2J", "item a\u{202e}b", "# list\ritem Lamp"))
-    == "the line holds a control character or a direction mark"
+  (line, found) = each(
+    ("item \u{1b}[2J", "<U+001B> at column 6"),
+    ("item a\u{202e}b", "<U+202E> at column 7"),
+    ("# list\ritem Lamp", "<U+000D> at column 7"),
+  )
+  expect complaint(line) == "the line holds a control character or a direction mark: {found}"
 }
 
 test "a control character or a direction mark is refused, and its neighbors aren't" {
@@ -110,8 +114,10 @@ test "a control character or a direction mark is refused, and its neighbors aren
     char = Char.of(u32(code)) else panic("these are all characters")
     is_refused = code is 0..=8 | 0x0a..=0x1f | 0x7f..=0x9f | 0x61c
       or code is 0x200e | 0x200f | 0x2028..=0x202e | 0x2066..=0x2069
-    expect (code, scan("# a{char}b") is :bad_comment(:control_character)) == (code, is_refused)
-    expect (code, scan("item a{char}b") is :miswritten(0, :control_character)) == (code, is_refused)
+    expect (code, scan("# a{char}b") is :bad_comment(:control_character(_, _)))
+      == (code, is_refused)
+    expect (code, scan("item a{char}b") is :miswritten(0, :control_character(_, _)))
+      == (code, is_refused)
   }
 }
 
