@@ -144,6 +144,15 @@ gets no warning, the piece weighs at most its known weight plus what's left of t
 the recorded parts. If that's no more than the limit, it isn't counted. So an unweighed lamp in a crate
 with `gross = 20 kg` isn't perhaps over 25 kg, though `To carry` still says "not fully weighed".
 
+## Limits
+These slips make a valid inventory, so they aren't reported as mistakes:
+- A field without its `|` and `=` is read as part of a name. `item Lamp room: Study` names no room.
+- Commenting out a container leaves its contents to be nested by their indentation. They may land in
+  the container above, and take its room and count in its gross weight.
+- A container with only an empty weight, and nothing listed in it, is taken to be empty. To have it
+  marked incomplete, list an item with no weight in it.
+- `1.250 kg` is 1.25 kg. Write `1250 kg` with nothing between the thousands.
+
 ## Exit codes
 | Code | Meaning |
 |-|-|
@@ -224,7 +233,8 @@ The proofs hold for any input, but say nothing of a run that panics or runs out 
   letter from a to z, after any spaces, is never skipped.
 - Making each run of whitespace one space, and which names count as the same room. The proofs trust
   the program's own code for both.
-- The reason that's given for a bad line, and the widths of the report's columns.
+- The reason that's given for a bad line, including any character and column that it names.
+- The widths of the report's columns.
 
 The tests compare the whole report with a separate model, with and without `--split` and `--heavy`.
 They use generated inventories that have crates, comments, several widths of indentation and several

@@ -1,4 +1,6 @@
 # Reviews
+The owner has decided the ten cases below. 1, 2, 9 and 10 have been changed, as README.md and FORMAT.md
+describe, and the others stay as built.
 
 ## 2027-01-06, at fae6918
 **No bug was found.**
