@@ -33,7 +33,6 @@ proof fn is_in_raised_contents(load: Inventory, at: Int, from: Int) {
   claim raised_contents(load, holder(load, at), from) >= raised_weight(load, at)
 
   is_not_negative(load, from, from + 1)
-  is_not_negative(load, holder(load, at), from + 1)
   if from < at { is_in_raised_contents(load, at, from + 1) }
 }
 
