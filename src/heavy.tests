@@ -1,4 +1,4 @@
-import ./helpers { read_inventory }
+import ./tests/helpers { read_inventory }
 import ./warnings
 
 fn over_25_kg(text: Str) -> Heavy { find(Survey.new(read_inventory(text)), 25_000) }

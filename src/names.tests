@@ -1,7 +1,7 @@
 // Checks which names are one room, against FORMAT.md. The claims can't, since they share `key` with
 // the code.
 import unicode
-import ./helpers { invisible_chars, read_inventory }
+import ./tests/helpers { invisible_chars, read_inventory }
 
 // Expects two names to share a list exactly when they have the same plain spelling. Each pair has a
 // name as it's written, and then that spelling.

@@ -1,5 +1,5 @@
 import unicode
-import ./helpers { invisible_chars, read_inventory }
+import ./tests/helpers { invisible_chars, read_inventory }
 
 // Lists each thing as "name", or as "name<container".
 fn nesting(text: Str) -> Text {

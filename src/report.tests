@@ -1,4 +1,4 @@
-import ./helpers { read_inventory }
+import ./tests/helpers { read_inventory }
 
 fn report_on(text: Str, mode: Mode = :whole, heavy_limit: Grams? = none) -> Text {
   var lines = List<Text>()

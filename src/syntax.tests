@@ -1,4 +1,4 @@
-import ./helpers { invisible_chars }
+import ./tests/helpers { invisible_chars }
 
 test "a line gives a kind, a name and fields in any order" {
   expect parse("item Lamp") == Thing { kind: :item, name: "Lamp" }

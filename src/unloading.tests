@@ -1,4 +1,4 @@
-import ./helpers { read_inventory }
+import ./tests/helpers { read_inventory }
 
 fn plan_for(text: Str) -> Plan { plan(Survey.new(read_inventory(text)), :whole) }
 

@@ -1,4 +1,4 @@
-import ./helpers { read_inventory }
+import ./tests/helpers { read_inventory }
 
 fn first_weight(text: Str) -> Total { Survey.new(read_inventory(text)).full_weights[0] }
 

@@ -1,6 +1,6 @@
 import unicode
-import ./inventory { Inventory }
-import ./reader { Reader }
+import ../inventory { Inventory }
+import ../reader { Reader }
 
 pub fn read_inventory(text: [u8]) -> Inventory {
   var input = Reader.new()
