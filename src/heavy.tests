@@ -1,3 +1,5 @@
+// Which pieces are heavy or perhaps heavy, and what they weigh. The block's words are tested in
+// tests/report_heavy.tests.
 import ./tests/helpers { read_inventory }
 import ./warnings
 

@@ -1,4 +1,5 @@
-// These tests run the real main on a simulated machine.
+// Runs the real main on a simulated machine, to test the command line, the streams, the exit codes
+// and README.md's example. Cases of what the report says belong in tests/report_*.tests.
 import server/scenarios { CommandResult, run_command, write_file }
 
 const lamp = "item Lamp | room = Study | weight = 2 kg\n"

@@ -1,11 +1,21 @@
+// What several files of tests share.
 import unicode
 import ../inventory { Inventory }
 import ../reader { Reader }
+import ../report
+import ../weighing { Mode }
+import ../weight { Grams }
 
 pub fn read_inventory(text: [u8]) -> Inventory {
   var input = Reader.new()
   for line in text.split('\n') { input.read(line) }
   input.finish()
+}
+
+pub fn report_on(text: Str, mode: Mode = :whole, heavy_limit: Grams? = none) -> Text {
+  var lines = List<Text>()
+  report.write(read_inventory(text), mode, heavy_limit, line => lines.push(line))
+  lines.join("\n")
 }
 
 // Each character that Unicode says isn't shown, but for the direction marks, which no line may
