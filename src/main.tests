@@ -1,6 +1,7 @@
 // Runs the real main on a simulated machine, to test the command line, the streams, the exit codes
 // and README.md's example. Cases of what the report says belong in tests/report_*.tests.
 import server/scenarios { CommandResult, run_command, write_file }
+import ./tests/helpers { forbidden }
 
 const lamp = "item Lamp | room = Study | weight = 2 kg\n"
 const lamp_report = """
@@ -242,8 +243,6 @@ test "violations are reported, and no list is printed" with scenarios {
       == CommandResult { exit_code: 1, stderr }
   })
 }
-
-const forbidden = "the line holds a control character or a direction mark"
 
 test "a direction mark in a pasted name is named, with its column" with scenarios {
   with_tool(() => {

@@ -1,5 +1,5 @@
 import unicode
-import ./tests/helpers { invisible_chars, read_inventory }
+import ./tests/helpers { forbidden, invisible_chars, read_inventory }
 
 // Lists each thing as "name", or as "name<container".
 fn nesting(text: Str) -> Text {
@@ -114,8 +114,7 @@ test "a blank line or a comment with a control character is reported" {
     ("  # list\u{1}", "<U+0001> at column 9"),
     ("# list\ritem Lamp", "<U+000D> at column 7"),
   )
-  expect complaints(line)
-    == ["line 1: the line holds a control character or a direction mark: {found}"]
+  expect complaints(line) == ["line 1: {forbidden}: {found}"]
 }
 
 // These take from one to four bytes, and from no cells of a screen to several.
@@ -143,9 +142,8 @@ test "the first forbidden character is named with its column, whatever else is o
   line.push_char(first.char)
   for other in others { line.add("{other.char}z") }
 
-  reason = "the line holds a control character or a direction mark"
   expect complaints("crate A\n{line}")
-    == ["line 2: {reason}: <U+{first.code}> at column {start.size + before.size + 1}"]
+    == ["line 2: {forbidden}: <U+{first.code}> at column {start.size + before.size + 1}"]
 }
 
 test "a bad comment closes nothing, and holds nothing" {

@@ -1,4 +1,4 @@
-import ./tests/helpers { invisible_chars }
+import ./tests/helpers { forbidden, invisible_chars }
 
 test "a line gives a kind, a name and fields in any order" {
   expect parse("item Lamp") == Thing { kind: :item, name: "Lamp" }
@@ -106,7 +106,7 @@ test "text that a terminal can't safely show is refused" {
     ("item a\u{202e}b", "<U+202E> at column 7"),
     ("# list\ritem Lamp", "<U+000D> at column 7"),
   )
-  expect complaint(line) == "the line holds a control character or a direction mark: {found}"
+  expect complaint(line) == "{forbidden}: {found}"
 }
 
 test "a control character or a direction mark is refused, and its neighbors aren't" {

@@ -18,6 +18,9 @@ pub fn report_on(text: Str, mode: Mode = :whole, heavy_limit: Grams? = none) -> 
   lines.join("\n")
 }
 
+// How the complaint about a forbidden character begins.
+pub const forbidden = "the line holds a control character or a direction mark"
+
 // Each character that Unicode says isn't shown, but for the direction marks, which no line may
 // hold.
 pub fn invisible_chars() -> List<Char> {
