@@ -34,6 +34,31 @@ test "a byte-order mark, CR LF and a missing last newline are accepted" with sce
   })
 }
 
+test "an untidy file is read as a tidy one would be" with scenarios {
+  input = "\u{feff}item Sign|weight=1kg|room=No room\r\n"
+    + "carton Box  #3 | gross = 4 kg\r\n"
+    + "item Mat | room = NO   ROOM | weight = 0.5 kg"
+  stdout = """
+    Room: No room
+      line  counted  what
+         1     1 kg  item Sign
+         3   0.5 kg  item Mat
+      Total: 1.5 kg
+
+    No room
+      line  counted  what
+         2     4 kg  carton Box #3  [gross weight]
+      Total: 4 kg
+
+    Whole load: 2 items, 1 carton, 0 crates
+    Total: 5.5 kg
+
+    """
+  with_tool(() => {
+    expect run_command("", input: input) == CommandResult { stdout }
+  })
+}
+
 test "an empty inventory has no lists" with scenarios {
   with_tool(() => {
     expect run_command("", input: "")
@@ -223,6 +248,32 @@ test "the last --heavy counts" with scenarios {
   })
 }
 
+test "a piece that's only over an earlier --heavy isn't named" with scenarios {
+  move = """
+    item Chair | room = Hall | weight = 6 kg
+    item Desk | room = Hall | weight = 40 kg
+
+    """
+  stdout = """
+    Room: Hall
+      line  counted  what
+         1     6 kg  item Chair
+         2    40 kg  item Desk
+      Total: 46 kg
+
+    Whole load: 2 items, 0 cartons, 0 crates
+    Total: 46 kg
+
+    Heavy pieces, over 30 kg:
+      line 2: item Desk, 40 kg, to Hall
+      In all: 1 piece, 40 kg
+
+    """
+  with_tool(() => {
+    expect run_command("--heavy 5kg --heavy 30kg", input: move) == CommandResult { stdout }
+  })
+}
+
 test "--help explains --split and --heavy" with scenarios {
   with_tool(() => {
     help = run_command("--help").stdout
@@ -241,6 +292,23 @@ test "violations are reported, and no list is printed" with scenarios {
   with_tool(() => {
     expect run_command(command, input: "{lamp}  item Bulb\n\ncrate\n")
       == CommandResult { exit_code: 1, stderr }
+  })
+}
+
+test "bad nesting exits with 1, and gives no report" with scenarios {
+  (move, complaint) = each(
+    (
+      "carton Books\n  crate Small\n    item Atlas\n",
+      "line 2: a crate can't be inside the carton on line 1",
+    ),
+    (
+      "crate A\n    item Lamp\n  item Rug\n",
+      "line 3: the indentation doesn't line up with any enclosing level",
+    ),
+  )
+  with_tool(() => {
+    expect run_command("", input: move)
+      == CommandResult { exit_code: 1, stderr: "unload: {complaint}\n" }
   })
 }
 

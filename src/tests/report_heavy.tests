@@ -134,6 +134,40 @@ test "with no heavy pieces, those that aren't fully weighed are still counted" {
     """
 }
 
+test "an inventory with nothing in it still has the block" {
+  expect report_on("# Nothing is packed yet\n\n", :split, 25_000) == """
+    Whole load: 0 items, 0 cartons, 0 crates
+    Total: 0 kg
+
+    Heavy pieces, over 25 kg:
+      In all: 0 pieces, 0 kg
+    """
+}
+
+test "pieces of the largest weight are printed exactly, and so are their totals" {
+  text = """
+    item A | weight = 9223372036854775.807 kg
+    item B | weight = 9223372036854775.807 kg
+    """
+  expect report_on(text, :split, 25_000) == """
+    No room
+      line                  counted  what
+         1  9223372036854775.807 kg  item A
+         2  9223372036854775.807 kg  item B
+      Total: 18446744073709551.614 kg
+      To carry: 2 pieces
+      Heaviest known: item A on line 1, 9223372036854775.807 kg as packed
+
+    Whole load: 2 items, 0 cartons, 0 crates
+    Total: 18446744073709551.614 kg
+
+    Heavy pieces, over 25 kg:
+      line 1: item A, 9223372036854775.807 kg, no room
+      line 2: item B, 9223372036854775.807 kg, no room
+      In all: 2 pieces, 18446744073709551.614 kg
+    """
+}
+
 test "the heavy pieces come before the warnings" {
   text = """
     carton Short | room = Study | empty = 0.5 kg | gross = 3 kg
@@ -310,6 +344,44 @@ test "a heavy piece in another says which line includes its weight" {
       line 3: item Safe, 60 kg, to Study  [included in line 1]
       line 5: item Desk, 40 kg, no room
       In all: 4 pieces, 140 kg
+    """
+}
+
+test "a piece in doubt may be between two heavy pieces" {
+  text = """
+    crate A | room = Hall | gross = 30 kg
+      carton B | room = Den | gross = 6 kg
+        item Safe | room = Study | weight = 60 kg
+    """
+  expect report_on(text, :whole, 25_000) == """
+    Room: Hall
+      line    counted  what
+         1      30 kg  crate A  [gross weight; holds things for other lists]
+      Total: 30 kg
+      This includes 2 things on other lists, weighed with a container on this one.
+
+    Room: Den
+      line    counted  what
+         2  in line 1  carton B  [gross weight 6 kg; holds things for other lists; take from crate A on line 1]
+      Total: 0 kg
+      This leaves out 1 thing above, weighed with a container on another list.
+
+    Room: Study
+      line    counted  what
+         3  in line 1  item Safe  [weighs 60 kg; take from crate A > carton B on line 2]
+      Total: 0 kg
+      This leaves out 1 thing above, weighed with a container on another list.
+
+    Whole load: 1 item, 1 carton, 1 crate
+    Total: 30 kg
+
+    Heavy pieces, over 25 kg:
+      line 1: crate A, 30 kg, to Hall
+      line 3: item Safe, 60 kg, to Study  [included in line 1]
+      In all: 2 pieces, 30 kg
+      Gross weight in doubt, so perhaps heavy too: 1 piece
+
+    Check line 2: carton B has a gross weight of 6 kg, but its recorded parts come to 60 kg.
     """
 }
 

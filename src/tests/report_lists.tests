@@ -89,3 +89,29 @@ test "both lists say when a weighed crate holds things for another room" {
     Total: 70 kg
     """
 }
+
+test "the slips under Limits in README.md make a valid inventory" {
+  text = """
+    carton Linen | room = Bedroom | empty = 1.250 kg
+    crate A | room = Kitchen | gross = 30 kg
+      item Lamp room: Study
+    # carton Tools | room = Shed
+      item Saw | weight = 2 kg
+    """
+  expect report_on(text) == """
+    Room: Bedroom
+      line    counted  what
+         1    1.25 kg  carton Linen  [empty weight; with contents 1.25 kg]
+      Total: 1.25 kg
+
+    Room: Kitchen
+      line    counted  what
+         2      30 kg  crate A  [gross weight]
+         3  in line 2    item Lamp room: Study
+         5  in line 2    item Saw  [weighs 2 kg]
+      Total: 30 kg
+
+    Whole load: 2 items, 1 carton, 1 crate
+    Total: 31.25 kg
+    """
+}
