@@ -164,7 +164,7 @@ These slips make a valid inventory, so they aren't reported as mistakes:
 ## What's proved, and what's tested
 The proofs hold for any input, but say nothing of a run that panics or runs out of memory.
 
-**Reading** (the rules are stated in src/grammar.stet and src/nesting.stet). It's proved that:
+**Reading** (the rules are stated in src/spec/grammar.stet and src/spec/nesting.stet). It's proved that:
 - A line's kind, name and fields are accepted exactly when FORMAT.md allows them. They're then read
   as written, and weights are exact to the gram.
 - Each good line becomes exactly one thing, inside the container that its indentation shows, and no
@@ -176,7 +176,7 @@ The proofs hold for any input, but say nothing of a run that panics or runs out 
 - Every name has a character that's neither whitespace nor invisible.
 - Names of the same room share one list. Rooms keep the order and spelling of their first mention.
 
-**Weighing and listing** (src/rules.stet). It's proved that:
+**Weighing and listing** (src/spec/rules.stet). It's proved that:
 - Every item, carton and crate is on exactly one list: that of its own room, or else of the nearest
   enclosing container that has one, or else the list for no room.
 - A container weighs its gross weight, or without one, its empty weight plus its contents.
@@ -186,16 +186,16 @@ The proofs hold for any input, but say nothing of a run that panics or runs out 
   figures, with or without `--split`. No counted weight is below zero.
 - A container gets a warning exactly when its gross weight is less than its recorded parts.
 - With no warnings, the whole load's total is at least all the recorded item weights and empty
-  weights put together (src/understatement.stet).
+  weights put together (src/proofs/understatement.stet).
 
-**With `--split`** (src/splitting.stet and src/conservation.stet). It's proved that:
+**With `--split`** (src/proofs/split_rules.stet and src/proofs/conservation.stet). It's proved that:
 - Containers are split, and each thing is counted, exactly as
   [described above](#what-really-goes-into-each-room).
 - What a split container and everything inside it count comes to exactly its gross weight.
 - With no warnings, each list's total is at least the recorded item weights and empty weights of the
   things on it.
 
-**With `--heavy`** (src/heavy.stet, src/lifting.stet and src/doubts.stet). It's proved that:
+**With `--heavy`** (src/heavy.stet, src/proofs/heavy_total.stet and src/proofs/perhaps_heavy.stet). It's proved that:
 - Every piece that's known to be over the limit gets exactly one line, in the file's order, and nothing
   else does. For that, a gross weight is believed even if it gets a warning.
 - Both "perhaps heavy too" counts are exactly as [described above](#pieces-that-need-more-than-one-person).
@@ -208,7 +208,7 @@ The proofs hold for any input, but say nothing of a run that panics or runs out 
 - The known weight in `In all` is exactly the sum of the lines with no note. With no warnings, that's
   never more than the whole load's total, nor less than any one heavy piece.
 
-**The report** (src/wording.stet). It's proved that:
+**The report** (src/spec/wording.stet). It's proved that:
 - Its lines say just what those rules give, in order and with none left out. That covers the rooms,
   the rows, their indentation, "take from", "holds things for other lists", the notes under a
   total, the pieces to carry and the heaviest of them, the block of heavy pieces, and the warnings

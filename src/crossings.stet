@@ -1,6 +1,6 @@
 // Counts the things that are on one list and counted on another, so that the report can say so.
 import ./inventory { Inventory }
-import ./rules
+import ./spec/rules
 import ./surveying { Survey }
 import ./weighing { Mode }
 

@@ -1,7 +1,7 @@
 // Finds the pieces that are too heavy for one person, and what they weigh together.
 import ./inventory { Inventory }
 import ./pieces
-import ./rules { Measure }
+import ./spec/rules { Measure }
 import ./surveying { Survey }
 import ./syntax
 import ./weight { Grams, Total }

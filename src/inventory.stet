@@ -1,7 +1,7 @@
 // An inventory is a flat list of things in the file's order, each of which points back to its
 // container. That lets every calculation be a loop, however deep the nesting is.
 import ./names
-import ./rules
+import ./spec/rules
 import ./syntax { Kind, Thing }
 import ./weight { Grams }
 

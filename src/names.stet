@@ -2,7 +2,7 @@
 // as a zero-width space or a soft hyphen. A name keeps them, since they can shape its letters and
 // emoji.
 import unicode
-import ./grammar
+import ./spec/grammar
 
 // Two names of rooms have the same key just when they name the same room.
 pub fn key(name: Str) -> Text {

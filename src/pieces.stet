@@ -1,6 +1,6 @@
 // Counts the pieces that the crew carries to a room, and finds the heaviest.
 import ./inventory { Inventory }
-import ./rules
+import ./spec/rules
 import ./surveying { Survey }
 import ./unloading { Row }
 

@@ -1,6 +1,6 @@
 // Builds an inventory from its lines, by their indentation, and collects the violations.
 import ./inventory { Inventory }
-import ./nesting
+import ./spec/nesting
 import ./syntax { Kind, Line }
 
 pub type Problem =

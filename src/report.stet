@@ -3,13 +3,13 @@ import ./crossings { Crossings }
 import ./heavy { HeavyPiece }
 import ./inventory { Entry, Inventory }
 import ./pieces
-import ./rules { Measure }
+import ./spec/rules { Measure }
+import ./spec/wording { Widths }
 import ./surveying { Survey }
 import ./unloading { Plan, Row }
 import ./warnings { Warning }
 import ./weighing { Mode, Share }
 import ./weight { Grams, Total }
-import ./wording { Widths }
 
 type Report {
   load: read Inventory,

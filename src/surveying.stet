@@ -1,7 +1,7 @@
 // Works out where each entry goes and what it weighs, once, for all the steps that need to know.
 import ./inventory { Inventory }
-import ./rules { Measure }
-import ./strays { has_stray }
+import ./proofs/mixed_containers { has_stray }
+import ./spec/rules { Measure }
 import ./weight { Total }
 
 // Each list has an item for each of the load's entries.
@@ -73,7 +73,7 @@ fn find_mixed(load: Inventory, destinations: [Size]) -> List<Bool> {
   prove every at in 0..load.entries.size {
     has_stray(load, at, at + 1) == rules.is_mixed(load, at)
   } by {
-    strays.strays_mix(load, at)
+    mixed_containers.strays_mix(load, at)
   }
 
   is_mixed

@@ -1,7 +1,7 @@
 // What one line of an inventory says. FORMAT.md defines the syntax.
 import unicode
-import ./grammar
 import ./names
+import ./spec/grammar
 import ./weight { Grams }
 
 pub table Kind | with_article: Str {

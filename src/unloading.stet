@@ -1,7 +1,7 @@
 // Decides which list each entry goes on, and what each list weighs.
-import ./conservation
 import ./inventory { Inventory }
-import ./rules { Measure }
+import ./proofs/conservation
+import ./spec/rules { Measure }
 import ./surveying { Survey }
 import ./weighing { Mode, Share }
 import ./weight { Total }

@@ -1,6 +1,6 @@
 // Finds the gross weights that are too light to be right, as when 395 kg is mistyped as 39.5 kg.
 import ./inventory { Inventory }
-import ./rules
+import ./spec/rules
 import ./surveying { Survey }
 import ./weight { Grams }
 

@@ -1,6 +1,6 @@
 // Works out what each entry adds to its list's total.
 import ./inventory { Inventory }
-import ./rules
+import ./spec/rules
 import ./surveying { Survey }
 import ./weight { Grams, Total }
 

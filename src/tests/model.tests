@@ -1,7 +1,7 @@
 // Compares the whole printed report with a model that's written from SPEC.md, NOTES.md and
 // README.md. The model works on a tree, by recursion, and calls none of the program's code.
-import ./helpers { read_inventory }
 import ../report
+import ./helpers { read_inventory }
 import ./samples { Details, Figure, Kind, Packed, Sample, Spelling, Step, kilograms }
 
 // Returns the known grams, and how many figures are missing.

@@ -1,9 +1,9 @@
 // What the report says of an inventory, line by line, in the terms of rules.stet. None of this
 // runs.
-import ./inventory { Inventory }
+import ../inventory { Inventory }
+import ../weighing { Mode }
+import ../weight { Grams, counted_noun, spelled, spelled_total }
 import ./rules { destination, is_included }
-import ./weighing { Mode }
-import ./weight { Grams, counted_noun, spelled, spelled_total }
 
 // The `counted` cell of an entry's row.
 pub spec fn counted(load: Inventory, mode: Mode, at: Int) -> [u8] {

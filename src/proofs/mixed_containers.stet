@@ -1,7 +1,7 @@
 // Proves that looking one level down at a time finds every container that holds something for
 // another list.
-import ./inventory { Inventory }
-import ./rules { destination, holder, is_inside, is_mixed }
+import ../inventory { Inventory }
+import ../spec/rules { destination, holder, is_inside, is_mixed }
 
 // Whether something that's directly in `outer`, from position `from` on, is on another list or has
 // a stray of its own.

@@ -4,9 +4,9 @@
 // Picture opening every container in the file's order. Each step sets one thing's own weight aside
 // and lets its contents out. Unless it's too light, those come to no more than it was said to
 // weigh.
-import ./inventory { Inventory }
-import ./rules { contents_weight, full_weight, holder, truck }
-import ./wording
+import ../inventory { Inventory }
+import ../spec/rules { contents_weight, full_weight, holder, truck }
+import ../spec/wording
 
 pub proof fn is_never_silent(load: Inventory) {
   claim if wording.warning_lines(load).size == 0 {

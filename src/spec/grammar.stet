@@ -1,8 +1,8 @@
 // FORMAT.md's rules on one line, in the terms that claims use. They're about a line whose runs of
 // whitespace have each been made one space. None of this runs.
 import unicode
-import ./syntax { Thing }
-import ./weight { Grams }
+import ../syntax { Thing }
+import ../weight { Grams }
 
 // The kind and the name.
 pub spec fn head(text: [u8]) -> [u8] { text.cut('|').0.trim() }

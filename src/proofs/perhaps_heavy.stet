@@ -1,6 +1,6 @@
 // Proves that the block's "perhaps heavy too" counts mislead nobody about how many people to send.
-import ./inventory { Inventory }
-import ./rules {
+import ../inventory { Inventory }
+import ../spec/rules {
   contents_weight, full_weight, holder, is_heavy, is_in_doubt, is_inside, is_piece, raised_contents,
   raised_weight,
 }

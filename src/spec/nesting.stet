@@ -1,7 +1,7 @@
 // FORMAT.md's rules on nesting, in the terms that claims use. Each looks back over the lines that
 // came `before`. None of this runs, and it calls none of the code that it judges.
-import ./inventory { Entry, Inventory }
-import ./syntax { Line }
+import ../inventory { Entry, Inventory }
+import ../syntax { Line }
 
 // How far a line is indented, or none if it plays no part in the nesting.
 pub spec fn depth(line: Line) -> Int? {

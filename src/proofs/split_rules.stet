@@ -1,10 +1,10 @@
 // Proves that the rules for shares in rules.stet keep the promises that NOTES.md makes of --split.
-import ./inventory { Inventory }
-import ./rules {
+import ../inventory { Inventory }
+import ../spec/rules {
   Measure, destination, holder, is_in_gross, is_in_whole, is_inside, is_split, is_weighed,
 }
-import ./weighing { Mode }
-import ./wording
+import ../spec/wording
+import ../weighing { Mode }
 
 pub proof fn is_split_exactly_when(load: Inventory, at: Int) {
   claim is_split(load, :split, at)

@@ -1,9 +1,11 @@
 // Proves that what the heavy pieces weigh together is a figure that the office can quote on. Their
 // lines add up to it, and with no warnings, it's never more than the whole load, nor less than any
 // one of them.
-import ./inventory { Inventory }
-import ./rules { contents_weight, full_weight, heavy_total, holder, is_heavy, is_in_heavy, truck }
-import ./wording
+import ../inventory { Inventory }
+import ../spec/rules {
+  contents_weight, full_weight, heavy_total, holder, is_heavy, is_in_heavy, truck,
+}
+import ../spec/wording
 
 // Whoever adds up the lines that have no note gets the known weight in `In all`.
 pub proof fn lines_add_up(load: Inventory, limit: Int) {

@@ -5,11 +5,11 @@
 // share to the total. If that's a weighed container that stays whole, its contents go with it, and
 // otherwise they come loose. The total plus what's loose never changes. The `root` that's being
 // unpacked is the truck, or one split container.
-import ./inventory { Inventory }
-import ./rules {
+import ../inventory { Inventory }
+import ../spec/rules {
   Measure, contents_weight, full_weight, holder, is_in_gross, is_inside, is_split, share, truck,
 }
-import ./weighing { Mode }
+import ../weighing { Mode }
 
 pub proof fn shares_add_up(load: Inventory, mode: Mode, measure: Measure) {
   claim range_list(0, load.entries.size).sum(at => share(load, mode, at, measure))

@@ -1,11 +1,11 @@
 // Proves that a printed total is marked incomplete exactly when a figure that it needs is missing.
 // These claims look at the things themselves, and not at the counts that the totals keep.
+import ../inventory { Inventory }
+import ../spec/rules { destination }
+import ../spec/wording
+import ../weighing { Mode }
+import ../weight
 import ./conservation
-import ./inventory { Inventory }
-import ./rules { destination }
-import ./weighing { Mode }
-import ./weight
-import ./wording
 
 // Whether an entry has no figure, and no gross weight makes up for that.
 pub spec fn lacks_figure(load: Inventory, at: Int) -> Bool {
