@@ -1,8 +1,8 @@
 // Counts the things that are on one list and counted on another, so that the report can say so.
 import ./inventory { Inventory }
+import ./shares { Mode }
 import ./spec/rules
 import ./surveying { Survey }
-import ./weighing { Mode }
 
 pub data Crossings {
   // For each list, how many of its things say "in line N" with N on another list.
@@ -18,7 +18,7 @@ pub fn find(survey: Survey, mode: Mode) -> Crossings {
   destinations = survey.destinations
   var counted_elsewhere = List.filled(load.rooms.size + 1, 0)
   var counted_for_others = List.filled(load.rooms.size + 1, 0)
-  for at, share in weighing.shares(survey, mode) {
+  for at, share in shares.find(survey, mode) {
     invariant every list, count in counted_elsewhere {
       count == range_list(0, at).count(
         done => rules.destination(load, done) == list and rules.counted_on(load, mode, done) != list
@@ -31,7 +31,7 @@ pub fn find(survey: Survey, mode: Mode) -> Crossings {
       )
     }
 
-    if share is :included_in(weighed) and destinations[weighed] != destinations[at] {
+    if share is :weighed_with(weighed) and destinations[weighed] != destinations[at] {
       counted_elsewhere[destinations[at]] += 1
       counted_for_others[destinations[weighed]] += 1
     }

@@ -23,7 +23,7 @@ pub data HeavyPiece {
   // A position in the inventory's entries.
   entry: Size,
   // The position of the outermost heavy piece around it, whose weight includes its own.
-  included_in: Size? = none,
+  outermost_heavy: Size? = none,
 }
 
 pub data Heavy {
@@ -39,7 +39,7 @@ pub data Heavy {
 pub fn find(survey: Survey, limit: Grams) -> Heavy {
   claim result.pieces.map(piece => piece.entry) == rules.heavy_pieces(survey.load, limit)
   claim every piece in result.pieces {
-    piece.included_in == rules.outermost_heavy(survey.load, limit, piece.entry)
+    piece.outermost_heavy == rules.outermost_heavy(survey.load, limit, piece.entry)
   }
 
   claim result.in_doubt == rules.pieces_in_doubt(survey.load, limit, survey.load.entries.size)
@@ -86,7 +86,7 @@ pub fn find(survey: Survey, limit: Grams) -> Heavy {
     outermost.push(if is_heavy { included_in else at } else { included_in })
 
     if is_heavy {
-      found.pieces.push(HeavyPiece { entry: at, included_in })
+      found.pieces.push(HeavyPiece { entry: at, outermost_heavy: included_in })
 
       // A weight as packed has everything inside, so adding an inner piece would count it twice.
       if included_in is none { found.together = found.together.plus(packed) }

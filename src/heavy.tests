@@ -6,7 +6,7 @@ import ./warnings
 fn over_25_kg(text: Str) -> Heavy { find(Survey.new(read_inventory(text)), 25_000) }
 
 fn alone(entry: Size) -> HeavyPiece { HeavyPiece { entry } }
-fn inside(entry: Size, outer: Size) -> HeavyPiece { HeavyPiece { entry, included_in: outer } }
+fn inside(entry: Size, outer: Size) -> HeavyPiece { HeavyPiece { entry, outermost_heavy: outer } }
 
 test "a piece is heavy if its known weight is more than the limit" {
   text = """

@@ -5,7 +5,7 @@ import ./heavy { Limit }
 import ./inventory { Inventory }
 import ./reader { Reader }
 import ./report
-import ./weighing { Mode }
+import ./shares { Mode }
 
 // Prints an unloading list for each room, from a nested moving inventory.
 data Options {

@@ -3,12 +3,12 @@ import ./crossings { Crossings }
 import ./heavy { HeavyPiece }
 import ./inventory { Entry, Inventory }
 import ./pieces
+import ./shares { Mode, Share }
 import ./spec/rules { Measure }
 import ./spec/wording { Widths }
 import ./surveying { Survey }
 import ./unloading { Plan, Row }
 import ./warnings { Warning }
-import ./weighing { Mode, Share }
 import ./weight { Grams, Total }
 
 type Report {
@@ -96,7 +96,7 @@ fn Report.write_list<E>(self, at: Size, print: fn(Str) fails E) {
 }
 
 fn Report.row_line(self, row: Row) -> Text {
-  proved require weighing.is_share_of(@load, @mode, row.entry, row.share)
+  proved require shares.is_share_of(@load, @mode, row.entry, row.share)
   claim result == wording.row(@load, @mode, @widths, row.entry)
 
   line_number = @load.entries[row.entry].line_number
@@ -135,7 +135,7 @@ fn perhaps_line(reason: Str, count: Int) -> Text {
 
 fn Report.heavy_line(self, piece: HeavyPiece) -> Text {
   proved require @heavy_limit is some(limit)
-    and piece.included_in == rules.outermost_heavy(@load, limit, piece.entry)
+    and piece.outermost_heavy == rules.outermost_heavy(@load, limit, piece.entry)
   claim if @heavy_limit is some(limit) { result == wording.heavy_line(@load, limit, piece.entry) }
 
   entry = @load.entries[piece.entry]
@@ -145,7 +145,7 @@ fn Report.heavy_line(self, piece: HeavyPiece) -> Text {
     "no room"
   }
 
-  note = if piece.included_in is some(outer) {
+  note = if piece.outermost_heavy is some(outer) {
     "  [included in line {@load.entries[outer].line_number}]"
   } else {
     ""
@@ -256,20 +256,20 @@ fn Report.columns(self, line: Str, counted: Str, what: Str) -> Text {
 fn counted_cell(load: Inventory, share: Share) -> Text {
   claim every at: Int {
     every mode: Mode {
-      if weighing.is_share_of(load, mode, at, share) { result == wording.counted(load, mode, at) }
+      if shares.is_share_of(load, mode, at, share) { result == wording.counted(load, mode, at) }
     }
   }
 
   match share {
     :counted(grams) | :rest(grams) => weight.text(grams)
     :missing => "missing"
-    :included_in(weighed) => "in line {load.entries[weighed].line_number}"
+    :weighed_with(weighed) => "in line {load.entries[weighed].line_number}"
   }
 }
 
 // Names a row's thing, indented under those of its containers that are on the same list.
 fn Report.describe(self, row: Row) -> Text {
-  proved require weighing.is_share_of(@load, @mode, row.entry, row.share)
+  proved require shares.is_share_of(@load, @mode, row.entry, row.share)
   claim result == wording.what(@load, @mode, row.entry)
 
   entry = @load.entries[row.entry]
@@ -291,11 +291,11 @@ fn Report.describe(self, row: Row) -> Text {
 
 // Says what the thing weighs, where the counted column doesn't.
 fn Report.weight_note(self, row: Row) -> Text? {
-  proved require weighing.is_share_of(@load, @mode, row.entry, row.share)
+  proved require shares.is_share_of(@load, @mode, row.entry, row.share)
   claim result == wording.weight_note(@load, @mode, row.entry)
 
   entry = @load.entries[row.entry]
-  is_included = row.share is :included_in(_)
+  is_included = row.share is :weighed_with(_)
   if entry.kind == :item and (not is_included or entry.own is none) { return none }
 
   full = @survey.full_weights[row.entry].describe()

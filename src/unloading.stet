@@ -1,9 +1,9 @@
 // Decides which list each entry goes on, and what each list weighs.
 import ./inventory { Inventory }
 import ./proofs/conservation
+import ./shares { Mode, Share }
 import ./spec/rules { Measure }
 import ./surveying { Survey }
-import ./weighing { Mode, Share }
 import ./weight { Total }
 
 pub data Row {
@@ -24,7 +24,7 @@ pub data Plan {
 // their shares.
 pub spec fn is_list_for(load: Inventory, mode: Mode, room: Int, list: UnloadingList) -> Bool {
   list.rows.map(row => row.entry) == rules.members(load, room)
-    and every row in list.rows { weighing.is_share_of(load, mode, row.entry, row.share) }
+    and every row in list.rows { shares.is_share_of(load, mode, row.entry, row.share) }
     and every measure: Measure {
       rules.of_total(list.total, measure)
         == rules.list_total(load, mode, room, load.entries.size, measure)
@@ -53,9 +53,9 @@ pub fn plan(survey: Survey, mode: Mode) -> Plan {
   }
 
   load = survey.load
-  shares = weighing.shares(survey, mode)
+  found = shares.find(survey, mode)
   var lists = List.filled(load.rooms.size + 1, UnloadingList {}), total = Total {}
-  for at, share in shares {
+  for at, share in found {
     invariant every measure: Measure {
       rules.of_total(total, measure)
         == range_list(0, at).sum(done => rules.share(load, mode, done, measure))
@@ -64,7 +64,7 @@ pub fn plan(survey: Survey, mode: Mode) -> Plan {
     invariant every room, list in lists {
       list.rows.map(row => row.entry)
           == range_list(0, at).filter(done => rules.destination(load, done) == room)
-        and every row in list.rows { weighing.is_share_of(load, mode, row.entry, row.share) }
+        and every row in list.rows { shares.is_share_of(load, mode, row.entry, row.share) }
     }
 
     invariant every room, list in lists {
@@ -73,7 +73,7 @@ pub fn plan(survey: Survey, mode: Mode) -> Plan {
       }
     }
 
-    invariant every entry in 0..shares.size {
+    invariant every entry in 0..found.size {
       lists.sum(list => list.rows.count(row => row.entry == entry))
         == if entry < at { 1 } else { 0 }
     }

@@ -1,9 +1,9 @@
 // Proves that a printed total is marked incomplete exactly when a figure that it needs is missing.
 // These claims look at the things themselves, and not at the counts that the totals keep.
 import ../inventory { Inventory }
+import ../shares { Mode }
 import ../spec/rules { destination }
 import ../spec/wording
-import ../weighing { Mode }
 import ../weight
 import ./conservation
 

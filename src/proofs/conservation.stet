@@ -6,10 +6,10 @@
 // otherwise they come loose. The total plus what's loose never changes. The `root` that's being
 // unpacked is the truck, or one split container.
 import ../inventory { Inventory }
+import ../shares { Mode }
 import ../spec/rules {
   Measure, contents_weight, full_weight, holder, is_in_gross, is_inside, is_split, share, truck,
 }
-import ../weighing { Mode }
 
 pub proof fn shares_add_up(load: Inventory, mode: Mode, measure: Measure) {
   claim range_list(0, load.entries.size).sum(at => share(load, mode, at, measure))

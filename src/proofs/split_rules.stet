@@ -1,10 +1,10 @@
 // Proves that the rules for shares in rules.stet keep the promises that NOTES.md makes of --split.
 import ../inventory { Inventory }
+import ../shares { Mode }
 import ../spec/rules {
   Measure, destination, holder, is_in_gross, is_in_whole, is_inside, is_split, is_weighed,
 }
 import ../spec/wording
-import ../weighing { Mode }
 
 pub proof fn is_split_exactly_when(load: Inventory, at: Int) {
   claim is_split(load, :split, at)

@@ -1,7 +1,7 @@
 // The rules of SPEC.md and NOTES.md, in the terms that claims use. None of this runs, and it calls
 // none of the code that it judges.
 import ../inventory { Inventory }
-import ../weighing { Mode }
+import ../shares { Mode }
 import ../weight { Grams, Total }
 
 // The position of an entry's list: that of its own room, or else its container's list, or else the

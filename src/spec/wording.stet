@@ -1,7 +1,7 @@
 // What the report says of an inventory, line by line, in the terms of rules.stet. None of this
 // runs.
 import ../inventory { Inventory }
-import ../weighing { Mode }
+import ../shares { Mode }
 import ../weight { Grams, counted_noun, spelled, spelled_total }
 import ./rules { destination, is_included }
 

@@ -3,7 +3,7 @@ import unicode
 import ../inventory { Inventory }
 import ../reader { Reader }
 import ../report
-import ../weighing { Mode }
+import ../shares { Mode }
 import ../weight { Grams }
 
 pub fn read_inventory(text: [u8]) -> Inventory {

@@ -34,17 +34,17 @@ test "only the outermost gross weight is counted" {
           item e
       item f
     """
-  expect shares(Survey.new(read_inventory(text)), :whole) == [
+  expect find(Survey.new(read_inventory(text)), :whole) == [
     :counted(5000),
     :counted(30_000),
-    :included_in(1),
-    :included_in(1),
-    :included_in(1),
+    :weighed_with(1),
+    :weighed_with(1),
+    :weighed_with(1),
     :missing,
   ]
 }
 
-fn split_shares(text: Str) -> List<Share> { shares(Survey.new(read_inventory(text)), :split) }
+fn split_shares(text: Str) -> List<Share> { find(Survey.new(read_inventory(text)), :split) }
 
 test "a split container counts its rest, which includes what has no figure" {
   text = """
@@ -62,8 +62,8 @@ test "a split container counts its rest, which includes what has no figure" {
     :rest(17_000),
     :counted(1000),
     :counted(6000),
-    :included_in(1),
-    :included_in(0),
+    :weighed_with(1),
+    :weighed_with(0),
     :counted(7000),
     :missing,
   ]
@@ -78,7 +78,7 @@ test "a container stays whole if it's all for one list, is too light, or is in o
         item e | room = Hall | weight = 1 kg
     """
   expect split_shares(text)
-    == [:counted(9000), :included_in(0), :counted(5999), :included_in(2), :included_in(2)]
+    == [:counted(9000), :weighed_with(0), :counted(5999), :weighed_with(2), :weighed_with(2)]
 }
 
 test "the largest gross weight can be split" {
@@ -86,5 +86,5 @@ test "the largest gross weight can be split" {
   expect split_shares("crate A | gross = {most}\n item b | room = Hall | weight = {most}")
     == [:rest(0), :counted(Int.max_value())]
   expect split_shares("crate A | empty = {most} | gross = {most}\n item b | room = Hall")
-    == [:rest(Int.max_value()), :included_in(0)]
+    == [:rest(Int.max_value()), :weighed_with(0)]
 }

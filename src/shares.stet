@@ -1,4 +1,4 @@
-// Works out what each entry adds to its list's total.
+// Decides which containers are split, and so what each entry adds to its list's total.
 import ./inventory { Inventory }
 import ./spec/rules
 import ./surveying { Survey }
@@ -12,13 +12,13 @@ pub type Share =
   | counted(Grams)  // Its gross weight if it has one, or else its own.
   | rest(Grams)     // It's split, and this is its gross weight less what its contents weigh.
   | missing
-  | included_in(Size)  // The container whose gross weight, or whose rest, includes it.
+  | weighed_with(Size)  // The container whose gross weight, or whose rest, includes it.
 
 pub fn Share.total(self) -> Total {
   match self {
     :counted(grams) | :rest(grams) => Total { grams }
     :missing => Total { missing: 1 }
-    :included_in(_) => Total {}
+    :weighed_with(_) => Total {}
   }
 }
 
@@ -30,7 +30,7 @@ pub spec fn is_share_of(load: Inventory, mode: Mode, at: Int, share: Share) -> B
       and (entry.gross else entry.own) == grams
     :rest(grams) => rules.is_split(load, mode, at) and grams == rules.rest(load, at)
     :missing => not rules.is_in_gross(load, at) and entry.gross is none and entry.own is none
-    :included_in(weighed) => rules.is_included(load, mode, at)
+    :weighed_with(weighed) => rules.is_included(load, mode, at)
       and weighed == rules.counted_as(load, mode, at)
       and rules.is_weighed_with(load, mode, at, weighed)
   }
@@ -56,13 +56,13 @@ spec fn is_cover_of(load: Inventory, mode: Mode, at: Int, cover: Cover) -> Bool 
 }
 
 // Divides the load's weight among its entries.
-pub fn shares(survey: Survey, mode: Mode) -> List<Share> {
+pub fn find(survey: Survey, mode: Mode) -> List<Share> {
   claim result.size == survey.load.entries.size
   claim every at, share in result { is_share_of(survey.load, mode, at, share) }
 
   // Whoever follows "in line N" finds a weight that's counted there.
   claim every share in result {
-    if share is :included_in(weighed) { result.get(weighed) is some(:counted(_) | :rest(_)) }
+    if share is :weighed_with(weighed) { result.get(weighed) is some(:counted(_) | :rest(_)) }
   }
 
   // For each entry, `covers` has the cover of what's directly in it.
@@ -77,7 +77,7 @@ pub fn shares(survey: Survey, mode: Mode) -> List<Share> {
 
     cover: Cover = if entry.container is some(outer) { covers[outer] } else { :unweighed }
     share: Share = match (cover, entry.gross else entry.own) {
-      (:whole(weighed), _) | (:split(weighed), none) => :included_in(weighed)
+      (:whole(weighed), _) | (:split(weighed), none) => :weighed_with(weighed)
       (:unweighed, none) => :missing
       (_, some(grams)) => if rest_of(survey, mode, at) is some(rest) {
         :rest(rest)
