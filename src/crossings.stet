@@ -1,6 +1,6 @@
 // Counts the things that are on one list and counted on another, so that the report can say so.
 import ./inventory { Inventory }
-import ./shares { Mode }
+import ./shares { Mode, Share }
 import ./spec/rules
 import ./surveying { Survey }
 
@@ -11,14 +11,15 @@ pub data Crossings {
   counted_for_others: List<Int>,
 }
 
-pub fn find(survey: Survey, mode: Mode) -> Crossings {
+pub fn find(survey: Survey, mode: Mode, entry_shares: [Share]) -> Crossings {
+  proved require shares.are_shares_of(survey.load, mode, entry_shares)
   claim are_crossings_of(survey.load, mode, result)
 
   load = survey.load
   destinations = survey.destinations
   var counted_elsewhere = List.filled(load.rooms.size + 1, 0)
   var counted_for_others = List.filled(load.rooms.size + 1, 0)
-  for at, share in shares.find(survey, mode) {
+  for at, share in entry_shares {
     invariant every list, count in counted_elsewhere {
       count == range_list(0, at).count(
         done => rules.destination(load, done) == list and rules.counted_on(load, mode, done) != list

@@ -178,7 +178,8 @@ fn warning_line(load: Inventory, warning: Warning) -> Text {
 
 fn Report.new(load: Inventory, mode: Mode, heavy_limit: Grams?) -> Report {
   survey = Survey.new(load)
-  plan = unloading.plan(survey, mode)
+  entry_shares = shares.find(survey, mode)
+  plan = unloading.plan(survey, mode, entry_shares)
   var line_width = "line".size, counted_width = "counted".size
   for list in plan.lists {
     for row in list.rows {
@@ -192,7 +193,7 @@ fn Report.new(load: Inventory, mode: Mode, heavy_limit: Grams?) -> Report {
     mode,
     heavy_limit,
     plan,
-    crossings: crossings.find(survey, mode),
+    crossings: crossings.find(survey, mode, entry_shares),
     warnings: warnings.find(survey),
     survey,
     widths: Widths { line: line_width, counted: counted_width },

@@ -36,6 +36,11 @@ pub spec fn is_share_of(load: Inventory, mode: Mode, at: Int, share: Share) -> B
   }
 }
 
+pub spec fn are_shares_of(load: Inventory, mode: Mode, found: [Share]) -> Bool {
+  found.size == load.entries.size
+    and every at, share in found { is_share_of(load, mode, at, share) }
+}
+
 // The weighed container, if any, that decides how something inside it is counted.
 type Cover =
   | unweighed
@@ -57,8 +62,7 @@ spec fn is_cover_of(load: Inventory, mode: Mode, at: Int, cover: Cover) -> Bool 
 
 // Divides the load's weight among its entries.
 pub fn find(survey: Survey, mode: Mode) -> List<Share> {
-  claim result.size == survey.load.entries.size
-  claim every at, share in result { is_share_of(survey.load, mode, at, share) }
+  claim are_shares_of(survey.load, mode, result)
 
   // Whoever follows "in line N" finds a weight that's counted there.
   claim every share in result {

@@ -31,7 +31,8 @@ pub spec fn is_list_for(load: Inventory, mode: Mode, room: Int, list: UnloadingL
     }
 }
 
-pub fn plan(survey: Survey, mode: Mode) -> Plan {
+pub fn plan(survey: Survey, mode: Mode, entry_shares: [Share]) -> Plan {
+  proved require shares.are_shares_of(survey.load, mode, entry_shares)
   claim result.lists.size == survey.load.rooms.size + 1
 
   claim every room, list in result.lists { is_list_for(survey.load, mode, room, list) }
@@ -53,9 +54,8 @@ pub fn plan(survey: Survey, mode: Mode) -> Plan {
   }
 
   load = survey.load
-  found = shares.find(survey, mode)
   var lists = List.filled(load.rooms.size + 1, UnloadingList {}), total = Total {}
-  for at, share in found {
+  for at, share in entry_shares {
     invariant every measure: Measure {
       rules.of_total(total, measure)
         == range_list(0, at).sum(done => rules.share(load, mode, done, measure))
@@ -73,7 +73,7 @@ pub fn plan(survey: Survey, mode: Mode) -> Plan {
       }
     }
 
-    invariant every entry in 0..found.size {
+    invariant every entry in 0..entry_shares.size {
       lists.sum(list => list.rows.count(row => row.entry == entry))
         == if entry < at { 1 } else { 0 }
     }

@@ -1,6 +1,9 @@
 import ./tests/helpers { read_inventory }
 
-fn plan_for(text: Str) -> Plan { plan(Survey.new(read_inventory(text)), :whole) }
+fn plan_for(text: Str) -> Plan {
+  survey = Survey.new(read_inventory(text))
+  plan(survey, :whole, shares.find(survey, :whole))
+}
 
 fn list_totals(text: Str) -> List<Total> { plan_for(text).lists.map(list => list.total) }
 
