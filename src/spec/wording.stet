@@ -244,6 +244,8 @@ pub spec fn warning(load: Inventory, at: Int) -> [u8] {
 
 // With no warnings, there's no blank line either.
 pub spec fn warning_lines(load: Inventory) -> [[u8]] {
+  claim (result.size == 0) == rules.has_no_warnings(load)
+
   warned = rules.warned(load)
   if warned.size == 0 { [] } else { [""] + warned.map(at => warning(load, at)) }
 }

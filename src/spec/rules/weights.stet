@@ -71,3 +71,7 @@ pub spec fn is_too_light(load: Inventory, at: Int) -> Bool {
 pub spec fn warned(load: Inventory) -> [Int] {
   range_list(0, load.entries.size).filter(at => is_too_light(load, at))
 }
+
+pub spec fn has_no_warnings(load: Inventory) -> Bool {
+  every at in 0..load.entries.size { not is_too_light(load, at) }
+}
