@@ -2,9 +2,10 @@
 import ../inventory { Inventory }
 import ../shares { Mode }
 import ../spec/rules {
-  Measure, destination, holder, is_in_gross, is_in_whole, is_inside, is_split, is_weighed,
+  Measure, destination, has_no_warnings, holder, is_in_gross, is_in_whole, is_inside, is_split,
+  is_weighed,
 }
-import ../spec/wording
+import ./unpacking
 
 pub proof fn is_split_exactly_when(load: Inventory, at: Int) {
   claim is_split(load, :split, at)
@@ -48,15 +49,29 @@ pub proof fn all_stay_whole(load: Inventory, at: Int, measure: Measure) {
   if load.entries[at].container is some(outer) { all_stay_whole(load, outer, measure) }
 }
 
-// With --split, no room is understated in silence. This opens the containers in the file's order,
-// as understatement.stet does, but looks at one list.
+// With --split, no room is understated in silence.
 pub proof fn no_list_is_understated(load: Inventory, list: Int) {
-  claim if wording.warning_lines(load).size == 0 {
+  claim if has_no_warnings(load) {
     rules.list_total(load, :split, list, load.entries.size, :known_grams)
       >= own_weights(load, list, load.entries.size)
   }
 
-  if rules.warned(load).size == 0 { open_all(load, list, load.entries.size) }
+  // Open the list's containers that count whole, and all that's in them. The truck stays shut, so
+  // what's set aside comes to nothing, and only moves weight from a container to its contents.
+  unpacking.all_is_set_aside(load, at => is_whole_on(load, list, at), :known_grams)
+  if has_no_warnings(load) {
+    prove every at in 0..load.entries.size {
+      (if destination(load, at) == list { load.entries.get(at)?.own else 0 } else { 0 })
+        <= (if destination(load, at) == list {
+          rules.share(load, :split, at, :known_grams)
+        } else {
+          0
+        }) + unpacking.set_aside(load, each => is_whole_on(load, list, each), at, :known_grams)
+    } by {
+      stays_on_its_list(load, at)
+      stays_on_its_list(load, holder(load, at))
+    }
+  }
 }
 
 // The recorded item weights and empty weights on a list, among the first `count` entries.
@@ -65,51 +80,10 @@ spec fn own_weights(load: Inventory, list: Int, count: Int) -> Int {
     .sum(at => if destination(load, at) == list { load.entries.get(at)?.own else 0 } else { 0 })
 }
 
-// What has come out of whole containers for a list, from position `from` on, once the first `done`
-// entries have been opened.
-spec fn out(load: Inventory, list: Int, done: Int, from: Int) -> Int {
-  decreases max(load.entries.size - from, 0)
-
-  if from >= load.entries.size { return 0 }
-  is_out = holder(load, from) < done
-    and is_in_whole(load, :split, from)
-    and destination(load, from) == list
-  (if is_out { rules.full_weight(load, from, :known_grams) } else { 0 })
-    + out(load, list, done, from + 1)
-}
-
-spec fn has_no_warnings(load: Inventory) -> Bool {
-  every at in 0..load.entries.size { not rules.is_too_light(load, at) }
-}
-
-proof fn open_all(load: Inventory, list: Int, done: Int) {
-  require 0 <= done <= load.entries.size and has_no_warnings(load)
-  decreases done
-  claim own_weights(load, list, done) + out(load, list, done, done)
-    <= rules.list_total(load, :split, list, done, :known_grams)
-
-  if done > 0 {
-    open_all(load, list, done - 1)
-    contents_come_out(load, list, done - 1, done)
-  }
-}
-
-proof fn contents_come_out(load: Inventory, list: Int, at: Int, from: Int) {
-  require 0 <= at < from <= load.entries.size and has_no_warnings(load)
-  decreases load.entries.size - from
-  claim out(load, list, at + 1, from) - out(load, list, at, from)
-    == if destination(load, at) == list
-        and (is_in_whole(load, :split, at)
-          or (is_weighed(load, at) and not is_split(load, :split, at))) {
-            rules.contents_weight(load, at, from, :known_grams)
-          } else {
-            0
-          }
-
-  if from < load.entries.size {
-    contents_come_out(load, list, at, from + 1)
-    stays_on_its_list(load, at)
-  }
+// Whether an entry is on this list, and is or is in a weighed container that stays whole.
+spec fn is_whole_on(load: Inventory, list: Int, at: Int) -> Bool {
+  destination(load, at) == list
+    and (is_in_whole(load, :split, at) or (is_weighed(load, at) and not is_split(load, :split, at)))
 }
 
 // With no warnings, a container stays whole only if everything in it is on its own list.
