@@ -1,8 +1,8 @@
 // Proves that the block's "perhaps heavy too" counts mislead nobody about how many people to send.
 import ../inventory { Inventory }
 import ../spec/rules {
-  contents_weight, full_weight, holder, is_heavy, is_in_doubt, is_inside, is_piece, raised_contents,
-  raised_weight,
+  contents_weight, full_weight, has_no_warnings, holder, is_heavy, is_in_doubt, is_inside, is_piece,
+  raised_contents, raised_weight,
 }
 
 // Whatever the gross weights say, a piece that is or holds something recorded as over the limit is
@@ -49,15 +49,14 @@ proof fn is_not_negative(load: Inventory, outer: Int, from: Int) {
 
 // A piece is in doubt only if there's a warning that says which line to check.
 pub proof fn no_doubt_is_unexplained(load: Inventory, limit: Int, at: Int) {
-  require 0 <= at < load.entries.size and rules.warned(load).size == 0
+  require 0 <= at < load.entries.size and has_no_warnings(load)
   claim not is_in_doubt(load, limit, at)
 
   nothing_is_raised(load, at, at + 1)
 }
 
 proof fn nothing_is_raised(load: Inventory, outer: Int, from: Int) {
-  require 0 <= from <= load.entries.size
-  require every at in 0..load.entries.size { not rules.is_too_light(load, at) }
+  require 0 <= from <= load.entries.size and has_no_warnings(load)
   decreases load.entries.size - from
   claim raised_contents(load, outer, from) == contents_weight(load, outer, from, :known_grams)
 
