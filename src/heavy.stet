@@ -3,21 +3,7 @@ import ./inventory { Inventory }
 import ./pieces
 import ./spec/rules { Measure }
 import ./surveying { Survey }
-import ./syntax
 import ./weight { Grams, Total }
-
-// The most that one person carries, as the command line gives it.
-pub data Limit { grams: Grams }
-
-pub Limit is Shown {
-  fn text(self) -> Text { weight.text(@grams) }
-}
-
-pub Limit is FromText {
-  misfit = "has to be a weight such as 25kg or \"22.5 kg\", with up to three decimals"
-
-  fn read(text: Str) -> Limit? { Limit { grams: try syntax.read_weight(text) } }
-}
 
 pub data HeavyPiece {
   // A position in the inventory's entries.

@@ -1,11 +1,12 @@
 // unload [--split] [--heavy WEIGHT] [FILE]
 import cli
 import io
-import ./heavy { Limit }
 import ./inventory { Inventory }
 import ./reader { Reader }
 import ./report
 import ./shares { Mode }
+import ./syntax
+import ./weight { Grams }
 
 // Prints an unloading list for each room, from a nested moving inventory.
 data Options {
@@ -16,6 +17,19 @@ data Options {
 }
 
 Options is cli.Cli { file as "FILE", heavy as "--heavy WEIGHT" }
+
+// The most that one person carries, as the command line gives it.
+data Limit { grams: Grams }
+
+Limit is Shown {
+  fn text(self) -> Text { weight.text(@grams) }
+}
+
+Limit is FromText {
+  misfit = "has to be a weight such as 25kg or \"22.5 kg\", with up to three decimals"
+
+  fn read(text: Str) -> Limit? { Limit { grams: try syntax.read_weight(text) } }
+}
 
 fn read_inventory(path: Path?) -> Inventory {
   var input = Reader.new()
