@@ -1,4 +1,5 @@
-// Finds the pieces that are too heavy for one person, and what they weigh together.
+// Finds the pieces that are too heavy for one person and what they weigh together, and makes the
+// two counts of pieces that are "perhaps heavy too".
 import ./inventory { Inventory }
 import ./pieces
 import ./spec/rules { Measure }
@@ -41,50 +42,109 @@ pub fn find(survey: Survey, limit: Grams) -> Heavy {
       == if rules.is_heavy(survey.load, limit, at) { 1 } else { 0 }
   }
 
+  verdicts = judge_all(survey, limit)
+  named = name_heavy(survey.load, limit, verdicts)
+  Heavy {
+    together: weigh_together(survey, limit, named),
+    pieces: named,
+    in_doubt: verdicts.count(verdict => verdict == :in_doubt),
+    to_weigh: verdicts.count(verdict => verdict == :to_weigh),
+  }
+}
+
+// Where an entry appears in the block of heavy pieces.
+type Verdict = heavy | in_doubt | to_weigh | left_out
+
+spec fn are_verdicts(load: Inventory, limit: Int, verdicts: [Verdict]) -> Bool {
+  verdicts.size == load.entries.size and every at, verdict in verdicts {
+    (verdict == :heavy) == rules.is_heavy(load, limit, at)
+      and (verdict == :in_doubt) == rules.is_in_doubt(load, limit, at)
+      and (verdict == :to_weigh) == rules.needs_weighing(load, limit, at)
+  }
+}
+
+fn judge_all(survey: Survey, limit: Grams) -> List<Verdict> {
+  claim are_verdicts(survey.load, limit, result)
+
   raised = raised_weights(survey.load)
   spare = spare_weights(survey)
+  List.filled_by(survey.load.entries.size, at => if pieces.is_piece(survey, at) {
+    judge_piece(limit, survey.full_weights[at], raised[at], spare[at])
+  } else {
+    :left_out
+  })
+}
+
+// `raised` and `spare` are the piece's figures from raised_weights and spare_weights.
+fn judge_piece(limit: Grams, packed: Total, raised: i128, spare: i128?) -> Verdict {
+  if packed.grams > limit { return :heavy }
+  if raised > limit { return :in_doubt }
+  if packed.missing == 0 { return :left_out }
+
+  cannot_be_heavy = spare is some(grams) and packed.grams + grams <= limit
+  if cannot_be_heavy { :left_out } else { :to_weigh }
+}
+
+// The heavy pieces in the file's order, each with the outermost one around it.
+spec fn are_heavy_pieces(load: Inventory, limit: Int, named: [HeavyPiece]) -> Bool {
+  named.map(piece => piece.entry) == rules.heavy_pieces(load, limit) and every piece in named {
+    piece.outermost_heavy == rules.outermost_heavy(load, limit, piece.entry)
+  }
+}
+
+fn name_heavy(load: Inventory, limit: Grams, verdicts: [Verdict]) -> List<HeavyPiece> {
+  proved require are_verdicts(load, limit, verdicts)
+  claim are_heavy_pieces(load, limit, result)
 
   // For each entry, `outermost` has the outermost heavy piece that is it or holds it.
-  var found = Heavy {}, outermost = List<Size?>()
-  for at, packed in survey.full_weights {
-    invariant every inner, each in survey.load.entries {
+  var named = List<HeavyPiece>(), outermost = List<Size?>()
+  for at, entry in load.entries {
+    invariant every inner, each in load.entries {
       if each.container is some(outer) and outer < at {
-        outermost[outer] == rules.outermost_heavy(survey.load, limit, inner)
+        outermost[outer] == rules.outermost_heavy(load, limit, inner)
       }
     }
 
-    invariant found.pieces.map(piece => piece.entry)
-      == range_list(0, at).filter(done => rules.is_heavy(survey.load, limit, done))
-    invariant found.in_doubt == rules.pieces_in_doubt(survey.load, limit, at)
-    invariant found.to_weigh == rules.pieces_to_weigh(survey.load, limit, at)
-    invariant every measure: Measure {
-      rules.of_total(found.together, measure) == rules.heavy_total(survey.load, limit, at, measure)
-    }
+    invariant named.map(piece => piece.entry)
+      == range_list(0, at).filter(done => rules.is_heavy(load, limit, done))
 
-    is_piece = pieces.is_piece(survey, at)
-    is_heavy = is_piece and packed.grams > limit
-    included_in = if survey.load.entries[at].container is some(outer) {
-      outermost[outer]
+    outermost_heavy = if entry.container is some(outer) { outermost[outer] } else { none }
+    if verdicts[at] == :heavy {
+      named.push(HeavyPiece { entry: at, outermost_heavy })
+      outermost.push(outermost_heavy else at)
     } else {
-      none
-    }
-
-    outermost.push(if is_heavy { included_in else at } else { included_in })
-
-    if is_heavy {
-      found.pieces.push(HeavyPiece { entry: at, outermost_heavy: included_in })
-
-      // A weight as packed has everything inside, so adding an inner piece would count it twice.
-      if included_in is none { found.together = found.together.plus(packed) }
-    } else if is_piece and raised[at] > limit {
-      found.in_doubt += 1
-    } else if is_piece and packed.missing != 0 {
-      is_light = spare[at] is some(grams) and packed.grams + grams <= limit
-      if not is_light { found.to_weigh += 1 }
+      outermost.push(outermost_heavy)
     }
   }
 
-  found
+  named
+}
+
+fn weigh_together(survey: Survey, limit: Grams, named: [HeavyPiece]) -> Total {
+  proved require are_heavy_pieces(survey.load, limit, named)
+  claim every measure: Measure {
+    rules.of_total(result, measure)
+      == rules.heavy_total(survey.load, limit, survey.load.entries.size, measure)
+  }
+
+  var together = Total {}
+  for done, piece in named {
+    invariant every measure: Measure {
+      rules.of_total(together, measure)
+        == named[..done]
+          .map(each => each.entry)
+          .sum(at => if rules.is_in_heavy(survey.load, limit, at) {
+            0
+          } else {
+            rules.full_weight(survey.load, at, measure)
+          })
+    }
+
+    // A weight as packed has everything inside, so adding an inner piece would count it twice.
+    if piece.outermost_heavy is none { together = together.plus(survey.full_weights[piece.entry]) }
+  }
+
+  together
 }
 
 // Returns each entry's known grams as they'd be if no gross weight were less than its parts.
