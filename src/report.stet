@@ -1,4 +1,5 @@
-// Writes the unloading lists for people to read.
+// Writes the report for people to read. The whole report comes first here, and then each of its
+// parts in the order that they're printed, with its own helpers.
 import ./crossings { Crossings }
 import ./heavy { HeavyPiece }
 import ./inventory { Entry, Inventory }
@@ -41,6 +42,30 @@ pub fn write<E>(load: Inventory, mode: Mode, heavy_limit: Grams?, print: fn(Str)
   Report.new(load, mode, heavy_limit).write(print)
 }
 
+fn Report.new(load: Inventory, mode: Mode, heavy_limit: Grams?) -> Report {
+  survey = Survey.new(load)
+  entry_shares = shares.find(survey, mode)
+  plan = unloading.plan(survey, mode, entry_shares)
+  var line_width = "line".size, counted_width = "counted".size
+  for list in plan.lists {
+    for row in list.rows {
+      line_width = max(line_width, "{load.entries[row.entry].line_number}".size)
+      counted_width = max(counted_width, counted_cell(load, row.share).size)
+    }
+  }
+
+  Report {
+    load,
+    mode,
+    heavy_limit,
+    plan,
+    crossings: crossings.find(survey, mode, entry_shares),
+    warnings: warnings.find(survey),
+    survey,
+    widths: Widths { line: line_width, counted: counted_width },
+  }
+}
+
 fn Report.write<E>(self, print: fn(Str) fails E) {
   // Each line is the next one that's due, and none is left out.
   claim before say(line, _) {
@@ -67,6 +92,17 @@ fn Report.write<E>(self, print: fn(Str) fails E) {
 
 // A claim can't name a callback's calls, so every line has to go through this.
 fn say<E>(line: Str, print: fn(Str) fails E) { print(line) }
+
+fn census(load: Inventory) -> Text {
+  claim result == wording.census(load)
+
+  items = load.entries.count(entry => entry.kind == :item).with_noun("item", "items")
+  cartons = load.entries.count(entry => entry.kind == :carton).with_noun("carton", "cartons")
+  crates = load.entries.count(entry => entry.kind == :crate).with_noun("crate", "crates")
+  "{items}, {cartons}, {crates}"
+}
+
+// --- Each room's list ---
 
 fn Report.write_list<E>(self, at: Size, print: fn(Str) fails E) {
   require at < @plan.lists.size
@@ -95,162 +131,16 @@ fn Report.write_list<E>(self, at: Size, print: fn(Str) fails E) {
   say("", print)
 }
 
+fn Report.columns(self, line: Str, counted: Str, what: Str) -> Text {
+  "  {line.pad_start(@widths.line)}  {counted.pad_start(@widths.counted)}  {what}"
+}
+
 fn Report.row_line(self, row: Row) -> Text {
   proved require shares.is_share_of(@load, @mode, row.entry, row.share)
   claim result == wording.row(@load, @mode, @widths, row.entry)
 
   line_number = @load.entries[row.entry].line_number
   @columns("{line_number}", counted_cell(@load, row.share), @describe(row))
-}
-
-fn Report.write_heavy<E>(self, print: fn(Str) fails E) {
-  claim before say(line, _) {
-    wording.heavy_lines(@load, @heavy_limit).get(say.calls.size) == line.bytes
-  }
-
-  claim if succeeds {
-    say.calls.size == wording.heavy_lines(@load, @heavy_limit).size
-  }
-
-  limit = @heavy_limit else return
-  found = heavy.find(@survey, limit)
-  say("", print)
-  say("Heavy pieces, over {weight.text(limit)}:", print)
-  for piece in found.pieces { say(@heavy_line(piece), print) }
-
-  count = found.pieces.size.with_noun("piece", "pieces")
-  say("  In all: {count}, {found.together.describe()}", print)
-  if found.in_doubt > 0 {
-    say(perhaps_line("Gross weight in doubt", found.in_doubt), print)
-  }
-
-  if found.to_weigh > 0 {
-    say(perhaps_line("Not fully weighed", found.to_weigh), print)
-  }
-}
-
-fn perhaps_line(reason: Str, count: Int) -> Text {
-  "  {reason}, so perhaps heavy too: {count.with_noun("piece", "pieces")}"
-}
-
-fn Report.heavy_line(self, piece: HeavyPiece) -> Text {
-  proved require @heavy_limit is some(limit)
-    and piece.outermost_heavy == rules.outermost_heavy(@load, limit, piece.entry)
-  claim if @heavy_limit is some(limit) { result == wording.heavy_line(@load, limit, piece.entry) }
-
-  entry = @load.entries[piece.entry]
-  room = if @load.rooms.get(@survey.destinations[piece.entry]) is some(name) {
-    "to {name}"
-  } else {
-    "no room"
-  }
-
-  note = if piece.outermost_heavy is some(outer) {
-    "  [included in line {@load.entries[outer].line_number}]"
-  } else {
-    ""
-  }
-
-  "  line {entry.line_number}: {label(entry)}, {@packed_weight(piece.entry)}, {room}{note}"
-}
-
-fn Report.write_warnings<E>(self, print: fn(Str) fails E) {
-  claim before say(line, _) {
-    wording.warning_lines(@load).get(say.calls.size) == line.bytes
-  }
-
-  claim if succeeds { say.calls.size == wording.warning_lines(@load).size }
-
-  if @warnings.is_empty() { return }
-
-  say("", print)
-  for warning in @warnings { say(warning_line(@load, warning), print) }
-}
-
-fn warning_line(load: Inventory, warning: Warning) -> Text {
-  proved require warnings.is_accurate(load, warning)
-  claim result == wording.warning(load, warning.entry)
-
-  entry = load.entries[warning.entry]
-  "Check line {entry.line_number}: {label(entry)} has a gross weight of "
-    + "{weight.text(warning.gross)}, but its recorded parts come to {weight.text(warning.parts)}."
-}
-
-fn Report.new(load: Inventory, mode: Mode, heavy_limit: Grams?) -> Report {
-  survey = Survey.new(load)
-  entry_shares = shares.find(survey, mode)
-  plan = unloading.plan(survey, mode, entry_shares)
-  var line_width = "line".size, counted_width = "counted".size
-  for list in plan.lists {
-    for row in list.rows {
-      line_width = max(line_width, "{load.entries[row.entry].line_number}".size)
-      counted_width = max(counted_width, counted_cell(load, row.share).size)
-    }
-  }
-
-  Report {
-    load,
-    mode,
-    heavy_limit,
-    plan,
-    crossings: crossings.find(survey, mode, entry_shares),
-    warnings: warnings.find(survey),
-    survey,
-    widths: Widths { line: line_width, counted: counted_width },
-  }
-}
-
-// Says where a list's total isn't the weight of just the things on it.
-fn Report.caveats(self, list: Size) -> List<Text> {
-  claim result.map(line => line.bytes) == wording.caveats(@load, @mode, list)
-
-  var caveats = List<Text>()
-  if @crossings.counted_for_others[list] > 0 {
-    things = @crossings.counted_for_others[list].with_noun("thing", "things")
-    caveats.push("  This includes {things} on other lists, weighed with a container on this one.")
-  }
-
-  if @crossings.counted_elsewhere[list] > 0 {
-    things = @crossings.counted_elsewhere[list].with_noun("thing", "things")
-    caveats.push("  This leaves out {things} above, weighed with a container on another list.")
-  }
-
-  caveats
-}
-
-// Says what there is to carry to a list's room, which only --split shows.
-fn Report.piece_lines(self, list: Size) -> List<Text> {
-  claim result.map(line => line.bytes) == wording.piece_lines(@load, @mode, list)
-
-  if @mode == :whole { return [] }
-
-  found = pieces.find(@survey, @plan.lists[list].rows)
-  var to_carry = "  To carry: {found.count.with_noun("piece", "pieces")}"
-  if found.not_fully_weighed > 0 {
-    to_carry += ", {found.not_fully_weighed.with_commas()} not fully weighed"
-  }
-
-  heaviest = found.heaviest else return [to_carry]
-  [to_carry, @heaviest_line(heaviest)]
-}
-
-fn Report.heaviest_line(self, at: Size) -> Text {
-  claim result == wording.heaviest_line(@load, at)
-
-  entry = @load.entries[at]
-  "  Heaviest known: {label(entry)} on line {entry.line_number}, {@packed_weight(at)} as packed"
-}
-
-fn Report.packed_weight(self, at: Size) -> Text {
-  claim result == wording.packed_weight(@load, at)
-
-  packed = @survey.full_weights[at]
-  at_least = if packed.missing != 0 { "at least " } else { "" }
-  "{at_least}{weight.text(packed.grams)}"
-}
-
-fn Report.columns(self, line: Str, counted: Str, what: Str) -> Text {
-  "  {line.pad_start(@widths.line)}  {counted.pad_start(@widths.counted)}  {what}"
 }
 
 // The weights in this column add up to the list's total. Any other weight goes in a note.
@@ -311,13 +201,132 @@ fn Report.weight_note(self, row: Row) -> Text? {
   }
 }
 
+// Says where a list's total isn't the weight of just the things on it.
+fn Report.caveats(self, list: Size) -> List<Text> {
+  claim result.map(line => line.bytes) == wording.caveats(@load, @mode, list)
+
+  var caveats = List<Text>()
+  if @crossings.counted_for_others[list] > 0 {
+    things = @crossings.counted_for_others[list].with_noun("thing", "things")
+    caveats.push("  This includes {things} on other lists, weighed with a container on this one.")
+  }
+
+  if @crossings.counted_elsewhere[list] > 0 {
+    things = @crossings.counted_elsewhere[list].with_noun("thing", "things")
+    caveats.push("  This leaves out {things} above, weighed with a container on another list.")
+  }
+
+  caveats
+}
+
+// Says what there is to carry to a list's room, which only --split shows.
+fn Report.piece_lines(self, list: Size) -> List<Text> {
+  claim result.map(line => line.bytes) == wording.piece_lines(@load, @mode, list)
+
+  if @mode == :whole { return [] }
+
+  found = pieces.find(@survey, @plan.lists[list].rows)
+  var to_carry = "  To carry: {found.count.with_noun("piece", "pieces")}"
+  if found.not_fully_weighed > 0 {
+    to_carry += ", {found.not_fully_weighed.with_commas()} not fully weighed"
+  }
+
+  heaviest = found.heaviest else return [to_carry]
+  [to_carry, @heaviest_line(heaviest)]
+}
+
+fn Report.heaviest_line(self, at: Size) -> Text {
+  claim result == wording.heaviest_line(@load, at)
+
+  entry = @load.entries[at]
+  "  Heaviest known: {label(entry)} on line {entry.line_number}, {@packed_weight(at)} as packed"
+}
+
+// --- The block of heavy pieces ---
+
+fn Report.write_heavy<E>(self, print: fn(Str) fails E) {
+  claim before say(line, _) {
+    wording.heavy_lines(@load, @heavy_limit).get(say.calls.size) == line.bytes
+  }
+
+  claim if succeeds {
+    say.calls.size == wording.heavy_lines(@load, @heavy_limit).size
+  }
+
+  limit = @heavy_limit else return
+  found = heavy.find(@survey, limit)
+  say("", print)
+  say("Heavy pieces, over {weight.text(limit)}:", print)
+  for piece in found.pieces { say(@heavy_line(piece), print) }
+
+  count = found.pieces.size.with_noun("piece", "pieces")
+  say("  In all: {count}, {found.together.describe()}", print)
+  if found.in_doubt > 0 {
+    say(perhaps_line("Gross weight in doubt", found.in_doubt), print)
+  }
+
+  if found.to_weigh > 0 {
+    say(perhaps_line("Not fully weighed", found.to_weigh), print)
+  }
+}
+
+fn Report.heavy_line(self, piece: HeavyPiece) -> Text {
+  proved require @heavy_limit is some(limit)
+    and piece.outermost_heavy == rules.outermost_heavy(@load, limit, piece.entry)
+  claim if @heavy_limit is some(limit) { result == wording.heavy_line(@load, limit, piece.entry) }
+
+  entry = @load.entries[piece.entry]
+  room = if @load.rooms.get(@survey.destinations[piece.entry]) is some(name) {
+    "to {name}"
+  } else {
+    "no room"
+  }
+
+  note = if piece.outermost_heavy is some(outer) {
+    "  [included in line {@load.entries[outer].line_number}]"
+  } else {
+    ""
+  }
+
+  "  line {entry.line_number}: {label(entry)}, {@packed_weight(piece.entry)}, {room}{note}"
+}
+
+fn perhaps_line(reason: Str, count: Int) -> Text {
+  "  {reason}, so perhaps heavy too: {count.with_noun("piece", "pieces")}"
+}
+
+// --- The warnings ---
+
+fn Report.write_warnings<E>(self, print: fn(Str) fails E) {
+  claim before say(line, _) {
+    wording.warning_lines(@load).get(say.calls.size) == line.bytes
+  }
+
+  claim if succeeds { say.calls.size == wording.warning_lines(@load).size }
+
+  if @warnings.is_empty() { return }
+
+  say("", print)
+  for warning in @warnings { say(warning_line(@load, warning), print) }
+}
+
+fn warning_line(load: Inventory, warning: Warning) -> Text {
+  proved require warnings.is_accurate(load, warning)
+  claim result == wording.warning(load, warning.entry)
+
+  entry = load.entries[warning.entry]
+  "Check line {entry.line_number}: {label(entry)} has a gross weight of "
+    + "{weight.text(warning.gross)}, but its recorded parts come to {weight.text(warning.parts)}."
+}
+
+// --- What several parts share ---
+
 fn label(entry: Entry) -> Text { "{entry.kind.name} {entry.name}" }
 
-fn census(load: Inventory) -> Text {
-  claim result == wording.census(load)
+fn Report.packed_weight(self, at: Size) -> Text {
+  claim result == wording.packed_weight(@load, at)
 
-  items = load.entries.count(entry => entry.kind == :item).with_noun("item", "items")
-  cartons = load.entries.count(entry => entry.kind == :carton).with_noun("carton", "cartons")
-  crates = load.entries.count(entry => entry.kind == :crate).with_noun("crate", "crates")
-  "{items}, {cartons}, {crates}"
+  packed = @survey.full_weights[at]
+  at_least = if packed.missing != 0 { "at least " } else { "" }
+  "{at_least}{weight.text(packed.grams)}"
 }
