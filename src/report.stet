@@ -12,6 +12,9 @@ import ./unloading { Plan, Row }
 import ./warnings { Warning }
 import ./weight { Grams, Total }
 
+// What's worked out before any line is written, since it takes a look at the whole load and then
+// serves every list. What serves only one list or block is found as that is written: a list's
+// pieces, the heavy pieces and the warnings.
 type Report {
   load: read Inventory,
   mode: Mode,
@@ -19,7 +22,6 @@ type Report {
   survey: Survey,
   plan: Plan,
   crossings: Crossings,
-  warnings: List<Warning>,
   widths: Widths,
 }
   claim identical(@survey.load, @load)
@@ -29,7 +31,6 @@ type Report {
     rules.of_total(@plan.total, measure) == rules.contents_weight(@load, rules.truck, 0, measure)
   }
   claim crossings.are_crossings_of(@load, @mode, @crossings)
-  claim warnings.are_warnings_for(@load, @warnings)
 
 // Passes the report to `print`, a line at a time.
 pub fn write<E>(load: Inventory, mode: Mode, heavy_limit: Grams?, print: fn(Str) fails E) {
@@ -46,6 +47,19 @@ fn Report.new(load: Inventory, mode: Mode, heavy_limit: Grams?) -> Report {
   survey = Survey.new(load)
   entry_shares = shares.find(survey, mode)
   plan = unloading.plan(survey, mode, entry_shares)
+  Report {
+    load,
+    mode,
+    heavy_limit,
+    crossings: crossings.find(survey, mode, entry_shares),
+    widths: column_widths(load, plan),
+    plan,
+    survey,
+  }
+}
+
+// All the lists have the same widths, so that their columns line up.
+fn column_widths(load: Inventory, plan: Plan) -> Widths {
   var line_width = "line".size, counted_width = "counted".size
   for list in plan.lists {
     for row in list.rows {
@@ -54,16 +68,7 @@ fn Report.new(load: Inventory, mode: Mode, heavy_limit: Grams?) -> Report {
     }
   }
 
-  Report {
-    load,
-    mode,
-    heavy_limit,
-    plan,
-    crossings: crossings.find(survey, mode, entry_shares),
-    warnings: warnings.find(survey),
-    survey,
-    widths: Widths { line: line_width, counted: counted_width },
-  }
+  Widths { line: line_width, counted: counted_width }
 }
 
 fn Report.write<E>(self, print: fn(Str) fails E) {
@@ -304,10 +309,11 @@ fn Report.write_warnings<E>(self, print: fn(Str) fails E) {
 
   claim if succeeds { say.calls.size == wording.warning_lines(@load).size }
 
-  if @warnings.is_empty() { return }
+  found = warnings.find(@survey)
+  if found.is_empty() { return }
 
   say("", print)
-  for warning in @warnings { say(warning_line(@load, warning), print) }
+  for warning in found { say(warning_line(@load, warning), print) }
 }
 
 fn warning_line(load: Inventory, warning: Warning) -> Text {
