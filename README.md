@@ -1,14 +1,21 @@
 # unload
 
-Turns a nested moving inventory into an unloading list for each room, with weights.
-[FORMAT.md](FORMAT.md) defines the inventory's format.
+`unload` is a terminal command for movers who arrive with an inventory in which items sit inside
+cartons, and cartons inside crates. It prints an unloading list for each room, with weights, so that
+the crew knows what goes where. A thing with no room of its own takes its container's, and no weight
+is counted twice.
+
+The rules for reading, weighing and wording are proved for every inventory. The command line, the
+input and output, and some handling of text are only tested. [The details](#whats-proved-and-whats-tested)
+are near the end, before [a map of the code](#a-map-of-the-code).
+
+## Running it
+With `stet` installed, run these from the project's folder, to build the program and try it:
 
     stet build
     tmp/main examples/move.txt
 
-With no file, or with `-`, it reads standard input. Add [`--split`](#what-really-goes-into-each-room)
-for each room's own weight and pieces, or [`--heavy`](#pieces-that-need-more-than-one-person) for the
-pieces that are over a weight. The example file is:
+That file is a small inventory, in the format that [FORMAT.md](FORMAT.md) defines:
 
     # A small move
     crate C1 | room = Kitchen | gross = 42.5 kg
@@ -20,7 +27,7 @@ pieces that are over a weight. The example file is:
       item Diary
     item Bicycle | weight = 11 kg
 
-and it prints:
+The program prints:
 
     Room: Kitchen
       line    counted  what
@@ -47,10 +54,20 @@ and it prints:
     Whole load: 5 items, 2 cartons, 1 crate
     Total: at least 57 kg (incomplete: 1 weight missing)
 
+With no file, or with `-`, it reads standard input. Add [`--split`](#what-really-goes-into-each-room)
+for each room's own weight and pieces, or [`--heavy`](#pieces-that-need-more-than-one-person) for the
+pieces that are over a weight.
+
 ## Reading the lists
+Rooms are listed in the order of their first mention, and are spelled as they were there.
+
 The `counted` column adds up to the list's total. It has a weight, or `missing` if a needed figure
 isn't recorded, or `in line N` if the gross weight on line N already includes the thing. Weights in
 brackets say how heavy something is to lift, and are never added.
+
+**A total is marked incomplete** if one of its things has no recorded weight and isn't inside a weighed
+container. That container may be on another list. So even with `--split`, a room's total can leave out
+an unweighed thing, and be a plain `0 kg` that says only "This leaves out".
 
 **A weighed container whose contents go to different rooms** counts whole on its own list, unless
 `--split` splits it. Its contents appear on their own rooms' lists and add nothing there, and both
@@ -162,67 +179,62 @@ These slips make a valid inventory, so they aren't reported as mistakes:
 | 101 | The output couldn't be written. |
 
 ## What's proved, and what's tested
-The proofs hold for any input, but say nothing of a run that panics or runs out of memory.
+It's proved that every thing is on exactly one list, the right one, that no weight is counted twice or
+lost, and that the report's lines say just what the rules above give. Reading the command line and the
+file, printing, and some handling of text, such as which names are one room, are only tested.
 
-**Reading** (the rules are stated in src/spec/grammar.stet and src/spec/nesting.stet). It's proved that:
+The proofs hold for any input, but say nothing of a run that panics or runs out of memory. Indexes, and
+sums against overflow, are checked at run time. `stet prove` checks the proofs, and
+`stet test --scripts` runs the tests.
+
+### Proved
+**The inventory is read as written.**
 - A line's kind, name and fields are accepted exactly when FORMAT.md allows them. They're then read
-  as written, and weights are exact to the gram.
+  as written, and weights are exact to the gram. No name is only whitespace and invisible characters.
 - Each good line becomes exactly one thing, inside the container that its indentation shows, and no
   thing comes from anywhere else.
-- The bad lines are collected by their numbers, in order, and no other line is. NOTES.md says how a
-  bad line affects the checks on those below it.
-- An inventory with a bad line gives no lists, and exit code 1. Any other is accepted, and never
-  gives that code.
-- Every name has a character that's neither whitespace nor invisible.
-- Names of the same room share one list. Rooms keep the order and spelling of their first mention.
+- The bad lines, and no others, are collected by their numbers, in order. NOTES.md says how a bad line
+  affects the checks on those below it. An inventory gives exit code 1, and no lists, exactly when it
+  has one.
 
-**Weighing and listing** (src/spec/rules.stet). It's proved that:
+**Each thing is on the right list.**
 - Every item, carton and crate is on exactly one list: that of its own room, or else of the nearest
   enclosing container that has one, or else the list for no room.
+- Names of the same room share one list. Rooms keep the order and spelling of their first mention.
+
+**No weight is counted twice or lost.**
 - A container weighs its gross weight, or without one, its empty weight plus its contents.
-- Without `--split`, whatever is inside a container with a gross weight adds nothing to any list's
-  total. Anything else adds its own figure to its own list, or counts there as one missing figure.
+- Each thing is counted, and each container split, exactly as described above. No counted weight is
+  below zero, and a split container and everything inside it come to exactly its gross weight.
 - The lists' totals add up to exactly what the whole load weighs, and so do their counts of missing
-  figures, with or without `--split`. No counted weight is below zero.
-- A container gets a warning exactly when its gross weight is less than its recorded parts.
-- With no warnings, the whole load's total is at least all the recorded item weights and empty
-  weights put together (src/proofs/understatement.stet).
+  figures, with or without `--split`.
 
-**With `--split`** (src/proofs/split_rules.stet and src/proofs/conservation.stet). It's proved that:
-- Containers are split, and each thing is counted, exactly as
-  [described above](#what-really-goes-into-each-room).
-- What a split container and everything inside it count comes to exactly its gross weight.
-- With no warnings, each list's total is at least the recorded item weights and empty weights of the
-  things on it.
+**No total is too low in silence.**
+- A total is marked incomplete, and a container gets a warning, exactly when
+  [Reading the lists](#reading-the-lists) says so.
+- With no warnings, the whole load's total is at least all the recorded item weights and empty weights
+  put together. With `--split`, the same goes for each list and the things on it.
 
-**With `--heavy`** (src/heavy.stet, src/proofs/heavy_total.stet and src/proofs/perhaps_heavy.stet). It's proved that:
-- Every piece that's known to be over the limit gets exactly one line, in the file's order, and nothing
-  else does. For that, a gross weight is believed even if it gets a warning.
-- Both "perhaps heavy too" counts are exactly as [described above](#pieces-that-need-more-than-one-person).
-  No piece appears twice among the named pieces and those counts.
+**No heavy piece is missed.**
+- The block names each piece that's known to be over the limit once, and nothing else. For that, a
+  gross weight is believed even if it gets a warning. Its notes and its two counts are exactly as
+  [described above](#pieces-that-need-more-than-one-person), and no piece appears in it twice.
 - Whatever the gross weights say, a piece that is or holds an item recorded as over the limit is named
   or counted as in doubt. With no warnings, no piece is in doubt.
 - If everything is listed and every recorded figure is right, then whatever the missing ones turn out
   to be, each piece that's really over the limit is named or counted.
-- A heavy piece has an `included in` note exactly when it's in another, and that names the outermost.
 - The known weight in `In all` is exactly the sum of the lines with no note. With no warnings, that's
   never more than the whole load's total, nor less than any one heavy piece.
 
-**The report** (src/spec/wording.stet). It's proved that:
-- Its lines say just what those rules give, in order and with none left out. That covers the rooms,
-  the rows, their indentation, "take from", "holds things for other lists", the notes under a
-  total, the pieces to carry and the heaviest of them, the block of heavy pieces, and the warnings
-  with their figures.
+**The report says just that.**
+- Its lines are those that the rules give, in order and with none left out. That covers every heading,
+  row, note, total and warning, and the pieces to carry.
 - `--heavy` adds its block and changes no other line's words, and `--split` doesn't change that block.
-- The warnings come after all the lists and totals. Without `--split`, they change none of them.
-- The N of `in line N` is the outermost weighed container around the thing that stays whole, or if
-  they're all split, the nearest. Its gross weight or its rest is counted.
-- A list's total, or the whole load's, says "incomplete" exactly when one of its things has no
-  recorded weight and isn't inside a weighed container. That container may be on another list. So even
-  with `--split`, a room's total can leave out an unweighed thing and say only "This leaves out".
+  Without `--split`, a warning changes no list or total.
+- `in line N` always leads to a container whose gross weight or rest is counted.
 - A printed weight is exact. One that's small enough for the format reads back as the same grams.
 
-**Where the proofs stop.** These are only tested:
+### Only tested
 - Reading the command line, including the weight after `--heavy`, and refusing a wrong one.
 - Opening the right file, and passing every one of its lines on to be read.
 - Printing the report and the violations, and exit codes 2 and 101. The proof of the report covers
@@ -235,15 +247,40 @@ The proofs hold for any input, but say nothing of a run that panics or runs out 
   the program's own code for both.
 - The reason that's given for a bad line, including any character and column that it names.
 - The widths of the report's columns.
+- That each piece on the `Not fully weighed` line really could be heavy.
 
-The tests compare the whole report with a separate model, with and without `--split` and `--heavy`.
-They use generated inventories that have crates, comments, several widths of indentation and several
-spellings of a room. The two options are also tried on thousands of small nests whose weights often
-tie. Another model checks which lines are reported as bad, on short inventories and on every one-byte
-change to a sample.
-That each piece on the `Not fully weighed` line really could be heavy is only tested, by filling in the
-missing figures of small nests that get no warning.
-Which names are one room is tested on every invisible character, on every visible one, and on names
-that mix the differences that FORMAT.md lists with some that it doesn't.
-The built program is run on a million lines, with and without mistakes, warnings, `--split` or
-`--heavy`. Indexes, and sums against overflow, are checked at run time.
+### How it's tested
+Besides cases that are written out by hand, there are these:
+
+| What | How |
+|-|-|
+| The whole report | It's compared with a separate model, with and without each option, on generated inventories in many layouts, and on thousands of small nests whose weights often tie. |
+| Which lines are bad | Another model judges short inventories, and every one-byte change to a sample. |
+| Which names are one room | Every character is tried, and so are names that mix the differences that FORMAT.md lists with some that it doesn't. |
+| `Not fully weighed` | The missing figures are filled in, in small nests that get no warning. |
+| Large inventories | The built program is run on a million lines, with and without mistakes, warnings and each option. |
+
+## A map of the code
+The code that runs is directly in src/. An inventory passes through it in this order:
+
+| Step | Modules |
+|-|-|
+| Take the command line, and choose the exit code | main |
+| Read the lines into an inventory | reader, syntax, names, weight, inventory |
+| Find each thing's room and weight | surveying, weighing |
+| Decide what each thing counts, and make the lists | shares, unloading |
+| Find what the report adds to the lists | crossings, pieces, heavy, warnings |
+| Put it all in words | report |
+
+The rest checks that code. The rules, the wording and the tests' models each say things in their own
+way on purpose, so don't merge them with it or with each other.
+
+| Where | What |
+|-|-|
+| src/spec/ | What the claims hold the code to. grammar and nesting state the format, rules has a part in rules/ for each subject, and wording states the report's lines. |
+| src/proofs/ | Proofs of what follows from those rules. unpacking has the argument that the proofs about totals share. |
+| src/*.tests | The tests of the module that has the same name. main.tests has the options, the streams and the exit codes. |
+| src/tests/ | What the report says, by subject, in report_*.tests. The two models are model.tests and violations.tests. |
+| test/run.sh | The runs of the built program. |
+
+[NOTES.md](NOTES.md) lists the rules that every change has to keep.
