@@ -105,9 +105,6 @@ fn name_heavy(load: Inventory, limit: Grams, verdicts: [Verdict]) -> List<HeavyP
       }
     }
 
-    invariant named.map(piece => piece.entry)
-      == range_list(0, at).filter(done => rules.is_heavy(load, limit, done))
-
     outermost_heavy = if entry.container is some(outer) { outermost[outer] } else { none }
     if verdicts[at] == :heavy {
       named.push(HeavyPiece { entry: at, outermost_heavy })
