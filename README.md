@@ -209,13 +209,13 @@ sums against overflow, are checked at run time. `stet prove` checks the proofs, 
 - The lists' totals add up to exactly what the whole load weighs, and so do their counts of missing
   figures, with or without `--split`.
 
-**No total is too low in silence.**
+**Missing figures, and gross weights that are too light, are pointed out.**
 - A total is marked incomplete, and a container gets a warning, exactly when
   [Reading the lists](#reading-the-lists) says so.
 - With no warnings, the whole load's total is at least all the recorded item weights and empty weights
   put together. With `--split`, the same goes for each list and the things on it.
 
-**No heavy piece is missed.**
+**`--heavy` names or counts the right pieces.**
 - The block names each piece that's known to be over the limit once, and nothing else. For that, a
   gross weight is believed even if it gets a warning. Its notes and its two counts are exactly as
   [described above](#pieces-that-need-more-than-one-person), and no piece appears in it twice.
