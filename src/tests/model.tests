@@ -38,7 +38,7 @@ fn raised(thing: Packed) -> Int {
 // --- Where each thing goes, and where it's counted ---
 
 // A thing, with the two decisions that also matter to what's inside it.
-data Placed { thing: Packed, room: Int?, is_split: Bool }
+data Placed { thing: read Packed, room: Int?, is_split: Bool }
 
 // Here and below, `around` has the containers that the thing is in, outermost first.
 fn place(thing: Packed, around: [Placed], splits: Bool) -> Placed {
